@@ -1,0 +1,82 @@
+// The precincts of an election, grouped by size, since that's all that a scheme's counts depend on.
+
+// Turnouts and expected ballots are whole numbers of millionths, so that no sum is ever rounded.
+pub const decimal_places = 6
+pub const one = 1_000_000
+
+// A number of printed ballots. A precinct has one for each voter, so this is its size too.
+pub type Ballots = Int where it >= 0
+
+// The share of a precinct's ballots that are expected to be cast, in millionths.
+pub type Turnout = Int where 0 <= it <= one
+
+pub data Precinct { size: Ballots, turnout: Turnout }
+
+// All the precincts of one size. `weight` is the sum of their turnouts, so it's what one ballot in
+// a scheme's counts for that size is worth, in millionths of a ballot cast.
+pub data SizeGroup { size: Ballots, weight: Int } where weight >= 0
+
+pub type Election {
+  pub readonly groups: List<SizeGroup>,
+  pub readonly precinct_count: Size,
+  pub readonly expected_ballots: Int,  // In millionths.
+}
+  claim @expected_ballots == @groups.sum(group => group.size * group.weight)
+
+// Returns none if the expected ballots don't fit in an Int, which takes over nine trillion.
+pub fn Election.of(precincts: [Precinct]) -> Election? {
+  claim (result is none)
+    == (precincts.sum(precinct => precinct.size * precinct.turnout) > Int.max_value())
+  claim if result is some(election) {
+    election.precinct_count == precincts.size
+      and election.expected_ballots == precincts.sum(precinct => precinct.size * precinct.turnout)
+  }
+
+  // Every precinct counts once, under its own size and with its own turnout.
+  claim if result is some(election) {
+    every size: Int {
+      weight_at(election.groups, size) == turnout_at(precincts, size)
+    }
+  }
+
+  expected_ballots = try total_expected_ballots(precincts)
+  groups = group_neighbors(precincts.sorted_by(precinct => precinct.size))
+  Election { groups, precinct_count: precincts.size, expected_ballots }
+}
+
+spec fn weight_at(groups: [SizeGroup], size: Int) -> Int {
+  groups.sum(group => if group.size == size { group.weight } else { 0 })
+}
+
+spec fn turnout_at(precincts: [Precinct], size: Int) -> Int {
+  precincts.sum(precinct => if precinct.size == size { precinct.turnout } else { 0 })
+}
+
+fn total_expected_ballots(precincts: [Precinct]) -> Int? {
+  var total = 0
+  for at, precinct in precincts {
+    invariant total == precincts[..at].sum(each => each.size * each.turnout)
+
+    total = try total.checked_add(try precinct.size.checked_mul(precinct.turnout))
+  }
+
+  total
+}
+
+// Makes a group of each run of precincts that have the same size.
+fn group_neighbors(precincts: [Precinct]) -> List<SizeGroup> {
+  var groups = List<SizeGroup>()
+  for at, precinct in precincts {
+    invariant groups.sum(group => group.size * group.weight)
+      == precincts[..at].sum(each => each.size * each.turnout)
+    invariant every size: Int { weight_at(groups, size) == turnout_at(precincts[..at], size) }
+
+    if groups.last() is some(last) and last.size == precinct.size {
+      groups[groups.size - 1].weight += precinct.turnout
+    } else {
+      groups.push(SizeGroup { size: precinct.size, weight: precinct.turnout })
+    }
+  }
+
+  groups
+}

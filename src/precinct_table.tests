@@ -1,0 +1,42 @@
+import ./election { SizeGroup }
+
+test "columns are found by name, in any order and case, and others are ignored" {
+  election =
+    parse("Turnout ,Precinct, SIZE\r\n0.5,\"Mill, East\",10\r\n,,\r\n\r\n 25% ,Dock, 4\r\n")
+  expect election.groups
+    == [SizeGroup { size: 4, weight: 250_000 }, SizeGroup { size: 10, weight: 500_000 }]
+  expect election.precinct_count == 2 and election.expected_ballots == 6_000_000
+}
+
+test "a turnout is a share or a percentage" {
+  expect parse_turnout(each("0.625", ".625", "62.5%", "62.5 %", "0.62500000")) == 625_000
+  expect parse_turnout(each("1", "100%")) == 1_000_000
+  expect parse_turnout(each("0", "0%")) == 0
+  expect parse_turnout(each("0.000001", "0.0001%")) == 1
+}
+
+test "a turnout that's out of range, or would have to be rounded, is refused" {
+  turnout = each("", "%", "62", "1.000001", "100.0001%", "-0.1", "0.1234567", "nan", "1e99")
+  expect parse("size,turnout\n5,1\n5,{turnout}\n") fails :bad_turnout(3)
+}
+
+test "a size that isn't a number of voters is refused" {
+  size = each("", "-1", "2.5", "many", "9223372036854775808")
+  expect parse("size,turnout\n{size},0.5\n") fails :bad_size(2)
+}
+
+test "a table that can't be used says why" {
+  expect parse("") fails :no_column("size")
+  expect parse("size,voted\n5,1\n") fails :no_column("turnout")
+  expect parse("size,turnout\n") fails :no_precincts
+  expect parse("size,turnout\n1,200,0.5\n") fails :not_csv(_)
+  expect parse("size,Size,turnout\n1,2,0.5\n") fails :not_csv(_)
+  expect parse("size,turnout\n9223372036854775807,1\n") fails :too_many_ballots
+}
+
+test "a damaged table is read or refused, and never panics" (position: u16, new_byte: u8?) {
+  var table = copy "name,size,turnout\n\"a,b\",12,0.5\nc,7,62.5%\n".bytes
+  index = Int(position) % table.size
+  if new_byte is some(byte) { table[index] = byte } else { table.truncate(index) }
+  _ = parse(table.utf8_lossy()) catch _ {}
+}

@@ -37,11 +37,6 @@ pub fn CountReader.read(edit self, byte: u8) -> List<List<Ballots>>? {
   if @rows.size == @width { replace(edit @rows, []) } else { none }
 }
 
-// Returns true if it has read any part of the next square.
-pub fn CountReader.is_partway(self) -> Bool {
-  @count is not none or not @row.is_empty() or not @rows.is_empty()
-}
-
 fn CountReader.add_digit(edit self, digit: u8) {
   if @row.size == @width { fail @bad_line(:too_many) }
   @count = Ballots(Int.of(i128(@count else 0) * 10 + digit) else fail @bad_line(:too_large))

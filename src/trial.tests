@@ -1,0 +1,59 @@
+import ./precinct_table
+
+const sound = "2 1\n1 2\n4 6\n6 4\n"
+const clean_exit = RunResult { status: :exited(0), complete: true }
+
+// The precincts have the sizes 3 and 10.
+fn outcome_of(pieces: [[u8]], ending: RunResult = clean_exit) -> Outcome {
+  var trial = Trial(Frozen.of(precinct_table.parse("size,turnout\n3,1\n10,0.5\n")), 2)
+  for piece in pieces { trial.receive(piece) }
+  trial.finish(ending)
+}
+
+test "a sound scheme is merged, however its last line ends" {
+  outcome = outcome_of([sound.trim_end(), each("", "\n", "\r\n \n")])
+  expect outcome is :merged(exposure)
+    and exposure.rows == [[4_000_000, 4_000_000], [4_000_000, 4_000_000]]
+}
+
+test "sound counts don't save a scheme whose process ends badly" {
+  status: ExitStatus = each(:exited(1), :killed(9), :timed_out, :canceled, :not_runnable)
+  expect outcome_of([sound], RunResult { status, complete: each(true, false) })
+    == :excluded(:bad_exit(status))
+}
+
+test "a scheme that leaves a process running is excluded, since that could have printed more" {
+  expect outcome_of([sound], RunResult { status: :exited(0) }) == :excluded(:left_process_running)
+}
+
+test "a broken total at the last size excludes the whole scheme" {
+  expect outcome_of(["2 1\n1 2\n4 6\n4 6"]) == :excluded(:broken_total(10, :position(0, 8)))
+}
+
+test "errors that would cancel out in the merged totals are still caught" {
+  expect outcome_of(["2 2\n2 2\n4 4\n4 4\n"]) == :excluded(:broken_total(3, :candidate(0, 4)))
+}
+
+test "too little or too much output is excluded" {
+  expect outcome_of([""]) == :excluded(:missing_counts(3))
+  expect outcome_of(["2 1\n1 2\n4 6\n"]) == :excluded(:missing_counts(10))
+  expect outcome_of([sound, each("0", "done")]) == :excluded(:extra_output)
+}
+
+test "the first fault is the reason, however the process then ends" {
+  ending = each(clean_exit, RunResult { status: :canceled }, RunResult { status: :exited(3) })
+  expect outcome_of(["oops\n", sound], ending)
+    == :excluded(:bad_line(BadLine { line: 1, flaw: :not_a_count }))
+}
+
+test "a line that a timeout cut short isn't blamed on the counts" {
+  expect outcome_of(["2 1\n1"], RunResult { status: :timed_out })
+    == :excluded(:bad_exit(:timed_out))
+}
+
+test "it doesn't matter where a pipe splits the output" (position: u8, new_byte: u8, split: u8) {
+  var output = copy sound.bytes
+  output[Int(position) % output.size] = new_byte
+  at = Int(split) % output.size
+  expect outcome_of([output[..at], output[at..]]) == outcome_of([output])
+}

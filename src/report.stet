@@ -1,0 +1,143 @@
+// Lays out the comparison of the schemes, the excluded ones, and each scheme's exposures.
+import printf
+import unicode { Align }
+import ./election { Election, decimal_places, one }
+import ./exposure { Exposure }
+import ./reasons
+import ./spread { Spread }
+import ./trial { Outcome }
+
+pub data SchemeResult { name: Text, outcome: Outcome }
+
+// A scheme that was merged, with its spread at each position.
+data Compared { name: Text, exposure: Exposure, spreads: List<Spread> }
+
+fn Compared.widest_gap(self) -> Int {
+  @spreads.map(spread => spread.gap).max() else panic("there's a first position")
+}
+
+pub fn render(election: Election, candidates: [Text], results: [SchemeResult]) -> Text {
+  require not candidates.is_empty()
+
+  var compared = List<Compared>(), excluded = List<List<Text>>()
+  for scheme in results.sorted_by(each => each.name[..]) {
+    match scheme.outcome {
+      :merged(exposure) => {
+        spreads = List.filled_by(candidates.size, position => Spread.at(exposure, position))
+        compared.push(Compared { name: scheme.name, exposure, spreads })
+      }
+      :excluded(why) => excluded.push([scheme.name, reasons.exclusion_text(why, candidates)])
+    }
+  }
+
+  // The sort is stable, so schemes that tie stay in order of name.
+  compared.sort_by(scheme => (scheme.spreads[0].gap, scheme.widest_gap()))
+
+  layout = Layout { candidates, places: places_needed(election, compared) }
+  var sections: List<Text> = [layout.summary(election), layout.comparison(compared)]
+  if not excluded.is_empty() {
+    sections.push("Excluded\n" + unicode.format_table(excluded, []))
+  }
+
+  for scheme in compared { sections.push(layout.exposures(scheme)) }
+  sections.join("\n")
+}
+
+// Returns the fewest decimal places that show every amount exactly. Rounded amounts wouldn't add up
+// to their totals.
+fn places_needed(election: Election, compared: [Compared]) -> Int {
+  var divisor = one.gcd(election.expected_ballots)
+  for scheme in compared {
+    for row in scheme.exposure.rows {
+      for amount in row { divisor = divisor.gcd(amount) }
+    }
+  }
+
+  var places = 0
+  while divisor % last_digit_value(places) != 0 { places += 1 }
+  places
+}
+
+// Returns what the last digit is worth, in millionths, in a number with this many decimal places.
+fn last_digit_value(places: Int) -> Int { 10.pow(decimal_places - places) }
+
+type Layout { candidates: [Text], places: Int }
+
+fn Layout.summary(self, election: Election) -> Text {
+  "{@candidates.size.with_noun("candidate", "candidates")}, "
+    + "{election.precinct_count.with_noun("precinct", "precincts")}, "
+    + "{@ballots(election.expected_ballots)} ballots expected\n"
+}
+
+fn Layout.comparison(self, compared: [Compared]) -> Text {
+  if compared.is_empty() { return "No scheme is left to compare.\n" }
+
+  var rows: List<List<Text>> = [
+    ["Scheme", "Best-placed", "Worst-placed", "Spread", "Of ballots", "Widest at any position"],
+  ]
+
+  for scheme in compared {
+    first = scheme.spreads[0]
+    rows.push([
+      scheme.name,
+      @names(first.best),
+      @names(first.worst),
+      @ballots(first.gap),
+      percentage(first.gap, scheme.exposure.total),
+      @ballots(scheme.widest_gap()),
+    ])
+  }
+
+  "Spread in first position, fairest scheme first\n"
+    + unicode.format_table(rows, [:left, :left, :left, :right, :right, :right])
+}
+
+fn Layout.exposures(self, scheme: Compared) -> Text {
+  amounts = scheme.exposure.rows
+  count = amounts.size
+  var rows: List<List<Text>> = [
+    table_row("Position", List.filled_by(count, position => "{position + 1}") + ["Total"]),
+  ]
+
+  for candidate, row in amounts {
+    cells = row.map(amount => @ballots(amount)) + [@ballots(row.sum())]
+    rows.push(table_row(@candidates[candidate], cells))
+  }
+
+  totals = List.filled_by(count, position => @ballots(amounts.sum(row => row[position])))
+  rows.push(table_row("Total", totals))
+  rows.push(table_row("Spread", scheme.spreads.map(spread => @ballots(spread.gap))))
+
+  var alignments = List.filled(count + 2, Align.right)
+  alignments[0] = :left
+  "Exposure under {printf.replace_control_chars(scheme.name)}\n"
+    + unicode.format_table(rows, alignments)
+}
+
+fn table_row(label: Str, cells: [Text]) -> List<Text> {
+  var row: List<Text> = [label]
+  row.extend(cells)
+  row
+}
+
+// A long list of tied candidates is shortened, since the scheme's own table shows them all.
+fn Layout.names(self, tied: [Size]) -> Text {
+  if tied.size == @candidates.size { return "all tied" }
+  if tied.size > 3 { return "{@candidates[tied[0]]} and {tied.size - 1} others" }
+  tied.map(candidate => @candidates[candidate]).join(", ")
+}
+
+fn Layout.ballots(self, millionths: Int) -> Text {
+  require millionths % last_digit_value(@places) == 0
+
+  whole = (millionths / one).with_commas()
+  if @places == 0 { return whole }
+  "{whole}.{(millionths % one / last_digit_value(@places)).zero_pad(@places)}"
+}
+
+// Rounds up, so that only an even scheme shows 0.00%.
+fn percentage(gap: Int, total: Int) -> Text {
+  if gap == 0 { return "0.00%" }
+  hundredths = gap.mul_div(100 * 100, total, :ceiling) else panic("a gap is at most the total")
+  "{hundredths / 100}.{(hundredths % 100).zero_pad(2)}%"
+}

@@ -1,0 +1,86 @@
+// Runs each scheme in a child process of its own, several at a time, and logs how each one ends.
+import children { Children }
+import exec { RunResult }
+import logging
+import ./board { Board }
+import ./election { Election }
+import ./reasons
+import ./trial { Outcome }
+
+// `time_limit` is for each scheme, from its own start.
+pub data Plan { schemes: List<Text>, candidates: List<Text>, time_limit: Duration, jobs: Int }
+  where jobs >= 1
+
+// A scheme may be a script, so everything that it starts has to end with it. The second is for
+// helpers that exit just after their parent, as Python's multiprocessing has.
+const process_tree: exec.ProcessGroup = :tree(1s)
+
+// Returns the outcome of each scheme, in the plan's order.
+pub fn run_schemes(plan: Plan, election: Election) -> List<Outcome> {
+  sizes = election.groups.map(group => "{group.size}\n").join("")
+  var board = Board(election, plan.candidates.size, plan.schemes.size)
+  var processes = Children<Size>.new(max_queued_bytes: sizes.size)
+  var started = 0, ended = 0
+  while ended < plan.schemes.size {
+    while started < plan.schemes.size and started - ended < plan.jobs {
+      start(edit processes, plan, started, sizes)
+      started += 1
+    }
+
+    processes.wait()
+    while processes.next() is some(event) {
+      match take event {
+        :output(scheme, output) => {
+          board.record(scheme, :printed(output))
+          if board.has_fault(scheme) { processes.stop(scheme) }
+        }
+        :exited(scheme, ending) => {
+          board.record(scheme, :ended(ending))
+          log_ending(plan, scheme, ending, outcome_of(board, scheme))
+          ended += 1
+        }
+        :error(_, _) | :writable(_) => {}
+      }
+    }
+  }
+
+  List.filled_by(plan.schemes.size, scheme => outcome_of(board, scheme))
+}
+
+fn outcome_of(board: Board, scheme: Size) -> Outcome {
+  board.outcome(scheme) else panic("the scheme has ended")
+}
+
+// A scheme that can't be started gets an `exited` event like any other.
+fn start(edit processes: Children<Size>, plan: Plan, scheme: Size, sizes: Str) {
+  // A scheme is a file, so a bare name mustn't be looked up in PATH.
+  name = plan.schemes[scheme]
+  program = if name.contains("/") { name } else { "./{name}" }
+  command = exec.any_program(program, ["{plan.candidates.size}"])
+  options = exec.Start { input: :pipe, output: :pipe, error: :pipe, group: process_tree }
+  if not processes.add(scheme, exec.start(command, options), timeout: plan.time_limit) {
+    panic("each scheme is started once")
+  }
+
+  // If its input has closed already, the scheme is judged by its output and its exit as usual.
+  if processes.send(scheme, sizes) is :full { panic("nothing else is queued") }
+  processes.close(scheme)
+}
+
+fn log_ending(plan: Plan, scheme: Size, ending: RunResult, outcome: Outcome) {
+  name = plan.schemes[scheme]
+  var fields: List<(LogLine, LogLine)> = [
+    ("scheme", "{name}"),
+    ("status", "{reasons.status_text(ending.status)}"),
+  ]
+
+  if not ending.error.is_empty() {
+    fields.push(("stderr", "{ending.error.utf8_lossy().trim()}"))
+  }
+
+  logging.info("scheme ended", fields)
+  if outcome is :excluded(why) {
+    reason = reasons.exclusion_text(why, plan.candidates)
+    logging.warn("scheme excluded", [("scheme", "{name}"), ("reason", "{reason}")])
+  }
+}

@@ -1,0 +1,63 @@
+import exec { FakeExec, FakeStreams, Script, Scripts }
+import system { FakeLog }
+import ./precinct_table
+
+with Exec, Scripts = FakeExec.new(), Net = FakeStreams.new(), Log = FakeLog.new()
+
+const sound = "2 1\n1 2\n4 6\n6 4\n"
+
+fn run(schemes: List<Text>, jobs: Int = 8) -> List<Outcome> {
+  plan = Plan { schemes, candidates: ["Ann", "Bo"], time_limit: 10s, jobs }
+  run_schemes(plan, precinct_table.parse("size,turnout\n10,0.5\n3,1\n10,0\n"))
+}
+
+fn sound_after(delay: Duration) -> Script {
+  Script { steps: [:read_to_end, :sleep(delay), :stdout(sound)] }
+}
+
+test "a scheme is started once, with the number of candidates, and is sent each size once" {
+  Exec.register("./a", sound_after(1s))
+  expect run(["a"]) is [:merged(_)]
+  expect Exec.calls == [["./a", "2"]]
+  expect Exec.stdin_of(0) == "3\n10\n"
+}
+
+test "schemes run at once, and their outcomes keep the plan's order" {
+  Exec.register("./stuck", Script { steps: [:stdout(sound), :sleep(1h)], ignores_signals: true })
+  Exec.register("./slow", sound_after(9s))
+  Exec.register("./crash", Script { code: 3, steps: [:sleep(5s), :stdout(sound)] })
+  Exec.register("./missing", Script { runnable: false })
+  began = Clock.monotonic()
+  expect run(["stuck", "slow", "crash", "missing"]) is [
+    :excluded(:bad_exit(:timed_out)),
+    :merged(_),
+    :excluded(:bad_exit(:exited(3))),
+    :excluded(:bad_exit(:not_runnable)),
+  ]
+  expect 10s <= Clock.monotonic() - began < 11s
+}
+
+test "waiting for a turn doesn't use up a scheme's time" {
+  Exec.register("./a", sound_after(9s))
+  began = Clock.monotonic()
+  expect run(["a", "a", "a"], jobs: 2) is [:merged(_), :merged(_), :merged(_)]
+  expect 18s <= Clock.monotonic() - began < 19s
+}
+
+test "a scheme is stopped at its first broken total" {
+  Exec.register("./a", Script { steps: [:stdout("2 1\n2 1\n"), :sleep(1h)] })
+  began = Clock.monotonic()
+  expect run(["a"]) is [:excluded(:broken_total(3, _))]
+  expect Clock.monotonic() - began < 1s
+}
+
+test "each exit is logged, with the scheme's own errors and any total that failed" {
+  Exec.register("./good", sound_after(1s))
+  Exec.register("./bad", Script { steps: [:sleep(2s), :stderr("hmm\n"), :stdout("2 1\n2 1")] })
+  _ = run(["bad", "good"])
+  expect Log.lines == [
+    `info: scheme ended scheme="good" status="it exited with code 0"`,
+    `info: scheme ended scheme="bad" status="it exited with code 0" stderr="hmm"`,
+    `warn: scheme excluded scheme="bad" reason="for size 3, the counts for position 1 add up to 4"`,
+  ]
+}

@@ -89,3 +89,122 @@ test "a report that can't be written exits with 3" with scenarios {
     expect process.wait_for_exit(1m) == 3
   })
 }
+
+// ## A plain model, which lays out every ballot of every precinct
+type Small = Int where 0 <= it <= 9
+type Percent = Int where 0 <= it <= 100
+type Hundredths = Decimal(2)
+type Fault = sound | crashes | hangs | miscounts | stops_early | babbles
+
+data ModelPrecinct { size: Small, percent: Percent }
+
+// The scheme rotates the names by `step` from each ballot to the next.
+data ModelScheme { offset: Small, step: Small, fault: Fault, seconds: Small, seconds_again: Small }
+
+const names = ["Ann", "Bo", "Cy"]
+
+fn ModelScheme.count(self, size: Int, candidate: Int, position: Int) -> Int {
+  var count = 0
+  for ballot in 0..size {
+    if (candidate + @offset + ballot * @step) % 3 == position { count += 1 }
+  }
+
+  count
+}
+
+fn ModelScheme.script(self, precincts: [ModelPrecinct], seconds: Int) -> Script {
+  var lines = List<Text>()
+  for size in 0..=9 {
+    if not precincts.any(precinct => precinct.size == size) { continue }
+    for candidate in 0..3 {
+      lines.push([0, 1, 2].map(position => "{@count(size, candidate, position)}").join(" "))
+    }
+  }
+
+  // Each fault comes at the very end, when there's most to merge by mistake.
+  match @fault {
+    :sound | :crashes | :hangs => {}
+    :miscounts => lines[lines.size - 1] = "10 0 0"
+    :stops_early => lines.truncate(lines.size - 1)
+    :babbles => lines.push("done")
+  }
+
+  var script = Script { code: if @fault is :crashes { 1 } else { 0 }, steps: [:read_to_end] }
+  for line in lines {
+    script.steps.push(:sleep(1s * seconds / lines.size))
+    script.steps.push(:stdout("{line}\n"))
+  }
+
+  if @fault is :hangs { script.steps.push(:sleep(1h)) }
+  script
+}
+
+// Returns the lines of the report's section that has this heading.
+fn section(printed: Str, heading: Str) -> List<Str> {
+  (_, some(rest)) = printed.cut_text("\n{heading}\n") else return []
+  rest.cut_text("\n\n").0.lines()
+}
+
+fn amounts_in(line: Str) -> List<Int> {
+  line.words().filter_map(word => Hundredths.read(word)?.units)
+}
+
+fn expect_model(printed: Str, name: Str, scheme: ModelScheme, precincts: [ModelPrecinct]) {
+  is_sound = scheme.fault is :sound
+  compared = section(printed, "Spread in first position, fairest scheme first")
+  expect compared.any(line => line.starts_with(name)) == is_sound
+  expect section(printed, "Excluded").any(line => line.starts_with(name)) == not is_sound
+
+  lines = section(printed, "Exposure under {name}")
+  expect lines.is_empty() == not is_sound
+  if not is_sound { return }
+
+  total = precincts.sum(precinct => precinct.size * precinct.percent)
+  rows = [0, 1, 2].map(candidate => [0, 1, 2].map(position => {
+    precincts.sum(precinct => scheme.count(precinct.size, candidate, position) * precinct.percent)
+  }))
+
+  gaps = [0, 1, 2].map(position => {
+    column = rows.map(row => row[position]).sorted()
+    column[2] - column[0]
+  })
+
+  for candidate, row in rows {
+    expect lines[1 + candidate].starts_with(names[candidate])
+    expect amounts_in(lines[1 + candidate]) == row + [total]
+  }
+
+  expect amounts_in(lines[4]) == [total, total, total]
+  expect amounts_in(lines[5]) == gaps
+  expect compared.any(line => {
+    line.starts_with(name) and amounts_in(line) == [gaps[0], gaps.sorted()[2]]
+  })
+}
+
+test "the report matches the model, whatever order the schemes start and finish in" (
+  first: ModelPrecinct,
+  others: List<ModelPrecinct>,
+  schemes: [ModelScheme; 3],
+  jobs_again: Small,
+) with scenarios {
+  precincts = [first] + others.first_items(8)
+  with_tool(() => {
+    rows = precincts.map(precinct => "{precinct.size},{precinct.percent}%\n")
+    write_file("model.csv", "size,turnout\n{rows.join("")}")
+    options = "-p model.csv -c Ann,Bo,Cy -t 10s"
+
+    for i, scheme in schemes {
+      Exec.register_once("./s{i}", scheme.script(precincts, scheme.seconds))
+    }
+
+    ran = run_command("{options} -j 3 s0 s1 s2")
+    for i, scheme in schemes { expect_model(ran.stdout, "s{i}", scheme, precincts) }
+    expect ran.exit_code == if schemes.all(scheme => scheme.fault is :sound) { 0 } else { 1 }
+
+    for i, scheme in schemes {
+      Exec.register_once("./s{i}", scheme.script(precincts, scheme.seconds_again))
+    }
+
+    expect run_command("{options} -j {1 + jobs_again} s2 s0 s1").stdout == ran.stdout
+  })
+}

@@ -20,7 +20,7 @@ pub fn status_text(status: ExitStatus) -> Text {
   match status {
     :exited(code) => "it exited with code {code}"
     :killed(signal) => "it was killed by signal {signal}"
-    :not_runnable => "it couldn't be started: the file is missing, or isn't an executable program"
+    :not_runnable => "it couldn't be started: it isn't an executable program"
     :failed(cause) => "it couldn't be started: {cause}"
     :timed_out => "it timed out"
     :needs_terminal => "it tried to use the terminal"

@@ -1,13 +1,96 @@
 #!/bin/sh
-# Runs the built program, $PROGRAM, with a real child process. It runs in an empty folder.
+# Runs the built program, $PROGRAM, with real child processes. It runs in an empty folder.
 set -eu
 
-printf 'size,turnout\n10,50%%\n3,1\n' > precincts.csv
-cat > fixed <<'END'
-#!/bin/sh
-while read -r size; do printf '%s 0\n0 %s\n' "$size" "$size"; done
-END
-chmod +x fixed
+examples=$(dirname "$0")/../examples
 
-"$PROGRAM" -p precincts.csv -c Ann,Bo -t 60s fixed > out
-grep -q '^fixed  *Ann  *Bo  *8  *100.00%  *8$' out
+# Runs a command, saves what it prints in the files out and err, and checks its exit code.
+expect_exit() {
+  expected_code=$1
+  shift
+  code=0
+  "$@" > out 2> err || code=$?
+  if [ "$code" != "$expected_code" ]; then
+    echo "$*: expected exit code $expected_code, but got $code: $(cat err)"
+    exit 1
+  fi
+}
+
+expect_line() {
+  grep -Eq -- "$2" "$1" || { echo "expected '$2' in $1, but got: $(cat "$1")"; exit 1; }
+}
+
+# Waits up to ten seconds for a command to succeed.
+eventually() {
+  for _ in $(seq 100); do
+    if "$@"; then return; fi
+    sleep 0.1
+  done
+  echo "never became true: $*"
+  exit 1
+}
+
+is_gone() { pid=$(cat "$1") && ! kill -0 "$pid" 2> /dev/null; }
+
+scheme() {
+  printf '#!/bin/sh\n%s\n' "$2" > "$1"
+  chmod +x "$1"
+}
+
+# The example in README.md.
+expect_exit 0 "$PROGRAM" -p "$examples/precincts.csv" -c Ann,Bo,Cy -t 60s "$examples"/*.sh
+expect_line out '^3 candidates, 5 precincts, 2,367.75 ballots expected$'
+expect_line out 'by-ballot.sh +Ann +Cy +3.16 +0.14% +3.16$'
+expect_line out 'by-pad.sh +Ann +Cy +201.85 +8.53% +201.85$'
+expect_line out 'fixed.sh +Ann +Bo, Cy +2,367.75 +100.00% +2,367.75$'
+
+printf 'size,turnout\n10,50%%\n3,1\n' > precincts.csv
+race='-p precincts.csv -c Ann,Bo'
+counts='printf "2 1\n1 2\n5 5\n5 5\n"'
+
+# Each way to fail, beside two sound schemes. `yes` is also the name of a program in PATH.
+scheme yes "$counts"
+scheme brief-helper "$counts; sleep 0.1 &"
+scheme crashes "$counts; echo 'out of paper' >&2; exit 3"
+scheme killed "$counts; kill -9 \$\$"
+scheme miscounts 'printf "2 1\n2 1\n"; sleep 600'
+scheme floods 'exec /usr/bin/env yes'
+scheme leaves "$counts; sleep 600 & echo \$! > left.pid"
+echo 'not a program' > not-executable
+expect_exit 1 "$PROGRAM" $race -t 60s \
+  yes brief-helper crashes killed miscounts floods leaves not-executable missing
+expect_line out '^yes +Ann +Bo +1.0 '
+expect_line out '^brief-helper +Ann +Bo +1.0 '
+expect_line out '^crashes +it exited with code 3$'
+expect_line out '^killed +it was killed by signal 9$'
+expect_line out '^miscounts +for size 3, the counts for position 1 add up to 4$'
+expect_line out '^floods +line 1 of its output'
+expect_line out '^leaves +it left a process running'
+expect_line out "^not-executable +it couldn't be started"
+expect_line out "^missing +it couldn't be started"
+expect_line err 'scheme="crashes".*stderr="out of paper"'
+[ "$(grep -c '^Exposure under' out)" = 2 ]
+is_gone left.pid
+
+# Schemes that never end, whether they are silent, deaf to signals or printing without a pause.
+scheme hangs "trap '' TERM; $counts; sleep 600 & echo \$! > hung.pid; wait"
+scheme endless-line 'tr "\0" " " < /dev/zero'
+scheme endless-errors 'exec /usr/bin/env yes >&2'
+expect_exit 1 "$PROGRAM" $race -t 3s -j 3 hangs endless-line endless-errors
+[ "$(grep -c 'it timed out$' out)" = 3 ]
+is_gone hung.pid
+
+# Each of these waits for the other, so they only finish if they run at once.
+scheme ping "touch pinged; until [ -e ponged ]; do sleep 0.05; done; $counts"
+scheme pong "touch ponged; until [ -e pinged ]; do sleep 0.05; done; $counts"
+expect_exit 0 "$PROGRAM" $race -t 60s -j 2 ping pong
+
+# Stopping the simulator stops its schemes, and prints no partial report.
+rm hung.pid
+"$PROGRAM" $race -t 60s yes hangs > out 2> err &
+simulator=$!
+eventually test -s hung.pid
+kill "$simulator"
+wait "$simulator" 2> /dev/null || true
+eventually is_gone hung.pid
+[ ! -s out ]

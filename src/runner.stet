@@ -20,10 +20,18 @@ pub fn run_schemes(plan: Plan, election: Election) -> List<Outcome> {
   sizes = election.groups.map(group => "{group.size}\n").join("")
   var board = Board(election, plan.candidates.size, plan.schemes.size)
   var processes = Children<Size>.new(max_queued_bytes: sizes.size)
-  var started = 0, ended = 0
+  var started = 0, ended = 0, jobs = plan.jobs
   while ended < plan.schemes.size {
-    while started < plan.schemes.size and started - ended < plan.jobs {
-      start(edit processes, plan, started, sizes)
+    while started < plan.schemes.size and started - ended < jobs {
+      child = start(plan.schemes[started], plan.candidates.size)
+
+      // If the other schemes have used up the open files or processes, this one waits for a turn.
+      if child is :failed(:too_many | :busy) and started > ended {
+        jobs = started - ended
+        break
+      }
+
+      supervise(edit processes, started, child, plan.time_limit, sizes)
       started += 1
     }
 
@@ -51,16 +59,23 @@ fn outcome_of(board: Board, scheme: Size) -> Outcome {
   board.outcome(scheme) else panic("the scheme has ended")
 }
 
-// A scheme that can't be started gets an `exited` event like any other.
-fn start(edit processes: Children<Size>, plan: Plan, scheme: Size, sizes: Str) {
+fn start(name: Str, candidate_count: Size) -> exec.StartResult {
   // A scheme is a file, so a bare name mustn't be looked up in PATH.
-  name = plan.schemes[scheme]
-  program = if name.contains("/") { name } else { "./{name}" }
-  command = exec.any_program(program, ["{plan.candidates.size}"])
+  program: Text = if name.contains("/") { name } else { "./{name}" }
   options = exec.Start { input: :pipe, output: :pipe, error: :pipe, group: process_tree }
-  if not processes.add(scheme, exec.start(command, options), timeout: plan.time_limit) {
-    panic("each scheme is started once")
-  }
+  exec.start(exec.any_program(program, ["{candidate_count}"]), options)
+}
+
+// Starts the scheme's clock and sends it the sizes. One that couldn't be started gets an `exited`
+// event like any other.
+fn supervise(
+  edit processes: Children<Size>,
+  scheme: Size,
+  take child: exec.StartResult,
+  time_limit: Duration,
+  sizes: Str,
+) {
+  if not processes.add(scheme, child, timeout: time_limit) { panic("each scheme is added once") }
 
   // If its input has closed already, the scheme is judged by its output and its exit as usual.
   if processes.send(scheme, sizes) is :full { panic("nothing else is queued") }

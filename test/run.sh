@@ -85,6 +85,12 @@ scheme ping "touch pinged; until [ -e ponged ]; do sleep 0.05; done; $counts"
 scheme pong "touch ponged; until [ -e pinged ]; do sleep 0.05; done; $counts"
 expect_exit 0 "$PROGRAM" $race -t 60s -j 2 ping pong
 
+# More jobs than there are open files for. No sound scheme is blamed for that.
+(
+  ulimit -n 64
+  expect_exit 0 "$PROGRAM" $race -t 60s -j 100 $(seq 100 | sed 's/.*/yes/')
+)
+
 # Stopping the simulator stops its schemes, and prints no partial report.
 rm hung.pid
 "$PROGRAM" $race -t 60s yes hangs > out 2> err &

@@ -64,9 +64,10 @@ fn last_digit_value(places: Int) -> Int { 10.pow(decimal_places - places) }
 type Layout { candidates: [Text], places: Int }
 
 fn Layout.summary(self, election: Election) -> Text {
+  expected = @ballots(election.expected_ballots)
   "{@candidates.size.with_noun("candidate", "candidates")}, "
     + "{election.precinct_count.with_noun("precinct", "precincts")}, "
-    + "{@ballots(election.expected_ballots)} ballots expected\n"
+    + "{expected} {if expected == "1" { "ballot" } else { "ballots" }} expected\n"
 }
 
 fn Layout.comparison(self, compared: [Compared]) -> Text {

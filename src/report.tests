@@ -76,6 +76,11 @@ test "an election in which nobody votes has no spread" {
   expect report.contains("\na       all tied     all tied           0       0.00%")
 }
 
+test "the summary uses the singular for one" {
+  report = render(precinct_table.parse("size,turnout\n1,1\n"), ["X"], [])
+  expect report.starts_with("1 candidate, 1 precinct, 1 ballot expected\n")
+}
+
 test "ties are listed, and a long list is shortened" {
   candidates: List<Text> = ["A", "B", "C", "D", "E"]
   layout = Layout { candidates, places: 0 }

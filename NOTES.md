@@ -21,3 +21,24 @@
 5. The report is the same whatever order the schemes finish in.
 6. The spread is the real gap between the best-placed and the worst-placed candidate.
 7. No scheme holds up the report past its time limit, or is left running afterward.
+
+## Other rules that a user would notice
+- Totals are checked at each size, even one with no turnout, so errors that cancel out still exclude
+  a scheme.
+- A scheme is stopped at the first fault in its output, and that fault is the reason that's reported.
+- Counts are whole numbers with spaces or tabs between them. Blank lines, CR LF and a missing last
+  newline are allowed, and any other text on standard output excludes the scheme.
+- A scheme is excluded if a process that it started is still running a second after it exits.
+- A scheme's name is its path as typed. A bare name is a file in the current folder, and isn't looked
+  up in PATH.
+- If the running schemes have used up the open files or processes, fewer are run at once.
+- Schemes are ranked by their spread in first position, then by their widest spread, then by name.
+  Excluded ones are listed by name.
+- Amounts are never rounded, and all have the fewest decimals that show every one exactly. Only the
+  "Of ballots" percentage is rounded, and upward, so 0.00% means no spread at all.
+- A turnout is refused if it's finer than a millionth, or is above 1 with no % sign.
+- The table is refused if it has no precincts, or over about nine trillion expected ballots. A
+  precinct may have a size of 0, and schemes are asked about it like any other.
+- Column names may be in any order or case, and other columns are ignored.
+- Candidates' names can't be blank, contain a comma or differ only in case.
+- If the simulator is stopped by a signal, its schemes are killed and there's no report.

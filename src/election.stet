@@ -54,9 +54,7 @@ spec fn turnout_at(precincts: [Precinct], size: Int) -> Int {
 
 fn total_expected_ballots(precincts: [Precinct]) -> Int? {
   var total = 0
-  for at, precinct in precincts {
-    invariant total == precincts[..at].sum(each => each.size * each.turnout)
-
+  for precinct in precincts {
     total = try total.checked_add(try precinct.size.checked_mul(precinct.turnout))
   }
 

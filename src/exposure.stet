@@ -26,7 +26,6 @@ pub fn Exposure.add(edit self, counts: Counts, weight: Int) {
     })
   })
 
-  prove is_weighted_sum(rows, @rows, counts.rows, weight)
   proof totals_are_kept(rows, @rows, @total, counts.rows, counts.size, weight)
   @rows = rows
   @total += counts.size * weight

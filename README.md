@@ -45,9 +45,9 @@ each column has to add up to the size. Then it exits with 0.
 
 ## What's proved
 
-- A scheme is merged only if its process exited with 0, no fault was found in its output, and it
-  gave counts for every size. A scheme that meets those is always merged, and an excluded one has no
-  numbers to report.
+- A scheme is merged exactly when its process exited with 0 and left nothing running, no fault was
+  found in its output, and its counts for every size were accepted. An excluded one has no numbers
+  to report.
 - Counts are accepted exactly when each candidate's and each position's add up to the size.
 - In a merged scheme, each candidate's exposures add up to the expected ballots, and so do each
   position's.
@@ -60,7 +60,8 @@ each column has to add up to the size. Then it exits with 0.
 
 ## What's only tested
 
-- Reading the table and the schemes' output, and ranking and printing the results. Whole reports are
-  compared with a model that lays out every ballot, and with each other in different finishing orders.
+- Reading the table, reading the schemes' output and passing it to the checks above, and ranking and
+  printing the results. Whole reports are compared with a model that lays out every ballot, and with
+  each other in different finishing orders.
 - Running the processes: passing on each one's output and exit, the time limit, the log, and leaving
   nothing running. The scripts in test/ try real ones, and a million precincts.

@@ -21,6 +21,11 @@ pub fn Board.record(edit self, scheme: Size, news: News) {
   // One scheme's news changes nothing for any other.
   claim identical(@slots, (old @slots).with_item_at(scheme, @slots[scheme]))
 
+  // A scheme that has ended gets a verdict, which is only a merge if it exited with 0.
+  claim if news is :ended(ending) {
+    @outcome(scheme) is some(verdict) and (verdict is :excluded(_) or ending.status == :exited(0))
+  }
+
   @slots[scheme].record(news)
 }
 

@@ -16,7 +16,12 @@ pub fn Tally.new(take election: Frozen<Election>, candidate_count: Size) -> Tall
 }
 
 // Returns the size whose counts are due next, or none if they're all in.
-pub fn Tally.next_size(self) -> Ballots? { @election.groups.get(@merged)?.size }
+pub fn Tally.next_size(self) -> Ballots? {
+  claim (result is none) == (@merged == @election.groups.size)
+  claim if result is some(size) { size == @election.groups[@merged].size }
+
+  @election.groups.get(@merged)?.size
+}
 
 // Merges the counts for the next size, or fails with a BrokenTotal.
 pub fn Tally.add(edit self, take rows: List<List<Ballots>>) {

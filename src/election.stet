@@ -23,6 +23,9 @@ pub type Election {
 }
   claim @expected_ballots == @groups.sum(group => group.size * group.weight)
 
+  // Each size comes once, from the smallest up, as a scheme's author is told.
+  claim sizes_rise(@groups)
+
 // Returns none if the expected ballots don't fit in an Int, which takes over nine trillion.
 pub fn Election.of(precincts: [Precinct]) -> Election? {
   claim (result is none)
@@ -39,9 +42,24 @@ pub fn Election.of(precincts: [Precinct]) -> Election? {
     }
   }
 
+  // The sizes are just those in the table, including any at which nobody is expected to vote.
+  claim if result is some(election) { has_same_sizes(election.groups, precincts) }
+
   expected_ballots = try total_expected_ballots(precincts)
   groups = group_neighbors(precincts.sorted_by(precinct => precinct.size))
   Election { groups, precinct_count: precincts.size, expected_ballots }
+}
+
+pub spec fn sizes_rise(groups: [SizeGroup]) -> Bool {
+  every later in 0..groups.size {
+    every earlier in 0..later { groups[earlier].size < groups[later].size }
+  }
+}
+
+spec fn has_same_sizes(groups: [SizeGroup], precincts: [Precinct]) -> Bool {
+  every size: Int {
+    groups.any(group => group.size == size) == precincts.any(precinct => precinct.size == size)
+  }
 }
 
 spec fn weight_at(groups: [SizeGroup], size: Int) -> Int {
@@ -63,11 +81,15 @@ fn total_expected_ballots(precincts: [Precinct]) -> Int? {
 
 // Makes a group of each run of precincts that have the same size.
 fn group_neighbors(precincts: [Precinct]) -> List<SizeGroup> {
+  proved require every i in 1..precincts.size { precincts[i - 1].size <= precincts[i].size }
+
   var groups = List<SizeGroup>()
   for at, precinct in precincts {
     invariant groups.sum(group => group.size * group.weight)
       == precincts[..at].sum(each => each.size * each.turnout)
     invariant every size: Int { weight_at(groups, size) == turnout_at(precincts[..at], size) }
+    invariant sizes_rise(groups) and has_same_sizes(groups, precincts[..at])
+    invariant groups.last()?.size == precincts[..at].last()?.size
 
     if groups.last() is some(last) and last.size == precinct.size {
       groups[groups.size - 1].weight += precinct.turnout

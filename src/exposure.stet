@@ -9,6 +9,7 @@ pub type Exposure { pub readonly rows: List<List<Ballots>>, pub readonly total: 
 
 pub fn Exposure.new(candidate_count: Size) -> Exposure {
   claim result.total == 0 and result.rows.size == candidate_count
+  claim every row in result.rows { row.all(amount => amount == 0) }
 
   Exposure { rows: List.filled(candidate_count, List.filled(candidate_count, 0)), total: 0 }
 }

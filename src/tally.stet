@@ -1,18 +1,62 @@
 // Merges one scheme's counts a size at a time, and gives out the exposure only once it's whole.
 import ./counts { Counts, adds_up }
-import ./election { Ballots, Election }
+import ./election { Ballots, Election, SizeGroup }
 import ./exposure { Exposure, is_weighted_sum }
 
-// `exposure` has the first `merged` of the election's groups.
-pub type Tally { pub readonly election: Frozen<Election>, merged: Size, exposure: Exposure }
-  claim @merged <= @election.groups.size
+// `exposure` has the first `merged` of the election's groups, whose counts were `squares`.
+pub type Tally {
+  pub readonly election: Frozen<Election>,
+  pub readonly squares: ProofOnly<List<List<List<Ballots>>>>,
+  merged: Size,
+  exposure: Exposure,
+}
+  claim @merged == @squares.size and totals_hold(@squares, @election.groups)
+  claim is_merge_of(@exposure.rows, @squares, @election.groups)
   claim @exposure.total == @election.groups[..@merged].sum(group => group.size * group.weight)
+
+// Each square adds up, both ways, to the size of the group in the same place.
+pub spec fn totals_hold(squares: [List<List<Ballots>>], groups: [SizeGroup]) -> Bool {
+  squares.size <= groups.size and every at, square in squares { adds_up(square, groups[at].size) }
+}
+
+// Each amount is made of the counts for that very candidate and position, each weighted by the
+// turnouts at its size.
+pub spec fn is_merge_of(
+  amounts: [List<Ballots>],
+  squares: [List<List<Ballots>>],
+  groups: [SizeGroup],
+) -> Bool {
+  every candidate, row in amounts {
+    every position, amount in row {
+      amount == weighted_count(squares, groups, candidate, position)
+    }
+  }
+}
+
+pub spec fn weighted_count(
+  squares: [List<List<Ballots>>],
+  groups: [SizeGroup],
+  candidate: Int,
+  position: Int,
+) -> Int {
+  last = squares.size - 1
+  if last < 0 { return 0 }
+  weighted_count(squares[..last], groups, candidate, position)
+    + count_in(squares[last], candidate, position) * (groups.get(last)?.weight else 0)
+}
+
+pub spec fn count_in(square: [List<Ballots>], candidate: Int, position: Int) -> Int {
+  row = square.get(candidate) else return 0
+  row.get(position) else 0
+}
+
+pub spec fn Tally.candidate_count(self) -> Int { @exposure.rows.size }
 
 pub fn Tally.new(take election: Frozen<Election>, candidate_count: Size) -> Tally {
   claim result.merged == 0 and result.election == old election
   claim result.exposure.rows.size == candidate_count
 
-  Tally { election, merged: 0, exposure: Exposure.new(candidate_count) }
+  Tally { election, squares: proof_only([]), merged: 0, exposure: Exposure.new(candidate_count) }
 }
 
 // Returns the size whose counts are due next, or none if they're all in.
@@ -30,6 +74,7 @@ pub fn Tally.add(edit self, take rows: List<List<Ballots>>) {
   claim @election == old @election
   claim succeeds == adds_up(old rows, @election.groups[old @merged].size)
   claim if fails { identical(self, old self) }
+  claim if succeeds { @squares == old @squares + [old rows] }
   claim if succeeds {
     @merged == old @merged + 1
       and is_weighted_sum(
@@ -42,6 +87,7 @@ pub fn Tally.add(edit self, take rows: List<List<Ballots>>) {
 
   group = @election.groups[@merged]
   @exposure.add(Counts.check(group.size, rows), group.weight)
+  @squares = proof_only(@squares + [old rows])
   @merged += 1
 }
 

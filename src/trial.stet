@@ -4,7 +4,7 @@ import ./count_reader { BadLine, CountReader }
 import ./counts { BrokenTotal, adds_up }
 import ./election { Ballots, Election }
 import ./exposure { Exposure }
-import ./tally { Tally }
+import ./tally { Tally, is_merge_of }
 
 // An excluded scheme has no exposure, so no part of it can reach the report.
 pub type Outcome = merged(Exposure) | excluded(Exclusion)
@@ -61,6 +61,13 @@ pub fn Trial.finish(edit self, ending: RunResult) -> Outcome {
   claim if old @fault is some(fault) { result == :excluded(fault) }
   claim if result is :merged(exposure) {
     adds_up(exposure.rows, old @tally.election.expected_ballots)
+  }
+
+  // The exposure is the one that this scheme's counts were merged into, with nobody's swapped.
+  claim if result is :merged(exposure) {
+    exposure.rows.size == old @tally.candidate_count()
+      and @tally.squares.size == old @tally.election.groups.size
+      and is_merge_of(exposure.rows, @tally.squares, old @tally.election.groups)
   }
 
   // A fault in the output comes first, since the scheme is stopped for it, and how it then ends is

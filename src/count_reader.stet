@@ -16,6 +16,7 @@ pub data BadLine { line: Int, flaw: Flaw }
 pub type CountReader {
   width: Size,
   line: Int = 1,
+  is_after_cr: Bool = false,
   count: Ballots? = none,  // The digits so far, if it's in the middle of a count.
   row: List<Ballots> = [],
   rows: List<List<Ballots>> = [],
@@ -27,6 +28,8 @@ pub fn CountReader.new(candidate_count: Size) -> CountReader {
 
 // Returns the square that this byte completes, if any. Fails with a BadLine.
 pub fn CountReader.read(edit self, byte: u8) -> List<List<Ballots>>? {
+  if @is_after_cr and byte != '\n' { fail @bad_line(:not_a_count) }
+  @is_after_cr = byte == '\r'
   match byte {
     '0'..='9' => @add_digit(byte - '0')
     ' ' | '\t' | '\r' => @end_count()

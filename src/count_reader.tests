@@ -21,6 +21,11 @@ test "a line that isn't counts is refused, with its number" {
   expect squares_in("1 2\n\n{line}\n") fails BadLine { line: 3, flaw: :not_a_count }
 }
 
+test "a CR is only allowed at the end of a line" {
+  line = each("2\r1", "\r2 1", "2 1\r ", "2 1\r\r")
+  expect squares_in("1 2\r\n{line}\n") fails BadLine { line: 2, flaw: :not_a_count }
+}
+
 test "a line has one count for each position" {
   expect squares_in("3\n") fails BadLine { line: 1, flaw: :too_few }
   expect squares_in("1 2\n1 1 1") fails BadLine { line: 2, flaw: :too_many }

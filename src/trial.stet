@@ -38,12 +38,12 @@ pub fn Trial.receive(edit self, output: [u8]) {
 }
 
 fn Trial.receive_byte(edit self, byte: u8) -> Exclusion? {
-  size = @tally.next_size() else {
-    return if byte.is_space() { none } else { :extra_output }
-  }
+  if not byte.is_space() and @tally.next_size() is none { return :extra_output }
 
   square = @reader.read(byte) catch line { return :bad_line(line) }
   if take square is some(rows) {
+    size = @tally.next_size() else panic("blank lines don't make a square")
+
     // allow(slow-guard): It looks once at each row of a square that was read byte by byte.
     @tally.add(rows) catch total { return :broken_total(size, total) }
   }

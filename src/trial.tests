@@ -40,6 +40,11 @@ test "too little or too much output is excluded" {
   expect outcome_of([sound, each("0", "done")]) == :excluded(:extra_output)
 }
 
+test "a form feed or a stray CR is refused after the last size too" {
+  expect outcome_of([sound, each("\u{c}", "\r \n")])
+    == :excluded(:bad_line(BadLine { line: 5, flaw: :not_a_count }))
+}
+
 test "the first fault is the reason, however the process then ends" {
   ending = each(clean_exit, RunResult { status: :canceled }, RunResult { status: :exited(3) })
   expect outcome_of(["oops\n", sound], ending)

@@ -3,6 +3,8 @@
 // It takes a byte at a time and keeps no text. So it doesn't matter where a pipe splits the output,
 // and a scheme that prints an endless line can't fill the memory.
 import ./election { Ballots }
+import ./output_format { ended_counts, ended_rows, is_well_formed, open_line, open_word }
+import ./output_format { rows_left_over, squares_of }
 
 pub table Flaw | message: Str {
   not_a_count  | "has something other than whole numbers, 0 or more"
@@ -14,20 +16,57 @@ pub table Flaw | message: Str {
 pub data BadLine { line: Int, flaw: Flaw }
 
 pub type CountReader {
-  width: Size,
+  pub readonly width: Size,
   line: Int = 1,
   is_after_cr: Bool = false,
   count: Ballots? = none,  // The digits so far, if it's in the middle of a count.
   row: List<Ballots> = [],
   rows: List<List<Ballots>> = [],
+  pub readonly text: ProofOnly<List<u8>> = proof_only([]),  // All that it has accepted.
 }
 
+// It holds just what's unfinished in `text`. That's true until a read fails.
+pub spec fn CountReader.matches_text(self) -> Bool {
+  word = open_word(open_line(@text))
+  @width > 0
+    and is_well_formed(@text, @width)
+    and @line == @text.count_of('\n') + 1
+    and @is_after_cr == (@text.last() == '\r')
+    and (@count is none) == (word.size == 0)
+    and (@count else 0) == value_of_digits(word, 10)
+    and @row == ended_counts(open_line(@text))
+    and @rows == rows_left_over(ended_rows(@text), @width)
+}
+
+pub spec fn CountReader.squares(self) -> [[[Int]]] { squares_of(ended_rows(@text), @width) }
+
 pub fn CountReader.new(candidate_count: Size) -> CountReader {
+  require candidate_count > 0
+  claim result.width == candidate_count and result.text == [] and result.matches_text()
+
   CountReader { width: candidate_count }
 }
 
 // Returns the square that this byte completes, if any. Fails with a BadLine.
 pub fn CountReader.read(edit self, byte: u8) -> List<List<Ballots>>? {
+  proved require @matches_text()
+  claim @width == old @width
+  claim succeeds == is_well_formed(old @text + [byte], @width)
+  claim if succeeds { @text == old @text + [byte] and @matches_text() }
+
+  // The squares that it gives out are those in the text, each once and in order.
+  claim if succeeds {
+    if result is some(square) {
+      @squares() == old @squares() + [square]
+    } else {
+      @squares() == old @squares()
+    }
+  }
+
+  // A refusal names the line that the byte is on.
+  claim if fails BadLine(bad) { bad.line == (old @text).count_of('\n') + 1 }
+
+  proof output_format.one_more_byte(@text, byte, @width)
   if @is_after_cr and byte != '\n' { fail @bad_line(:not_a_count) }
   @is_after_cr = byte == '\r'
   match byte {
@@ -37,6 +76,7 @@ pub fn CountReader.read(edit self, byte: u8) -> List<List<Ballots>>? {
     else => fail @bad_line(:not_a_count)
   }
 
+  @text = proof_only(@text + [byte])
   if @rows.size == @width { replace(edit @rows, []) } else { none }
 }
 

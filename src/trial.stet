@@ -19,8 +19,11 @@ pub type Exclusion =
 
 // `fault` is the first thing that was wrong with the output.
 pub type Trial { reader: CountReader, tally: Tally, pub readonly fault: Exclusion? = none }
+  claim if @fault is none { @reader.matches_text() }
 
 pub fn Trial.new(election: Frozen<Election>, candidate_count: Size) -> Trial {
+  require candidate_count > 0
+
   Trial { reader: CountReader(candidate_count), tally: Tally(election, candidate_count) }
 }
 
@@ -33,19 +36,21 @@ pub fn Trial.receive(edit self, output: [u8]) {
 
   for byte in output {
     if @fault is not none { return }
-    @fault = @receive_byte(byte)
+    @fault = receive_byte(edit @reader, edit @tally, byte)
   }
 }
 
-fn Trial.receive_byte(edit self, byte: u8) -> Exclusion? {
-  if not byte.is_space() and @tally.next_size() is none { return :extra_output }
+fn receive_byte(edit reader: CountReader, edit tally: Tally, byte: u8) -> Exclusion? {
+  proved require reader.matches_text()
 
-  square = @reader.read(byte) catch line { return :bad_line(line) }
+  if not byte.is_space() and tally.next_size() is none { return :extra_output }
+
+  square = reader.read(byte) catch line { return :bad_line(line) }
   if take square is some(rows) {
-    size = @tally.next_size() else panic("blank lines don't make a square")
+    size = tally.next_size() else panic("blank lines don't make a square")
 
     // allow(slow-guard): It looks once at each row of a square that was read byte by byte.
-    @tally.add(rows) catch total { return :broken_total(size, total) }
+    tally.add(rows) catch total { return :broken_total(size, total) }
   }
 
   none

@@ -13,11 +13,11 @@ pub spec fn is_square(rows: [List<Ballots>]) -> Bool {
 }
 
 // Every candidate's numbers add up to `total`, and so do every position's.
-pub spec fn adds_up(rows: [List<Ballots>], total: Int) -> Bool {
+pub spec fn adds_up(rows: [[Int]], total: Int) -> Bool {
   every i in 0..rows.size { rows[i].sum() == total and column_sum(rows, i) == total }
 }
 
-pub spec fn column_sum(rows: [List<Ballots>], position: Int) -> Int {
+pub spec fn column_sum(rows: [[Int]], position: Int) -> Int {
   rows.sum(row => row.get(position) else 0)
 }
 

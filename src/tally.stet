@@ -15,17 +15,13 @@ pub type Tally {
   claim @exposure.total == @election.groups[..@merged].sum(group => group.size * group.weight)
 
 // Each square adds up, both ways, to the size of the group in the same place.
-pub spec fn totals_hold(squares: [List<List<Ballots>>], groups: [SizeGroup]) -> Bool {
+pub spec fn totals_hold(squares: [[[Int]]], groups: [SizeGroup]) -> Bool {
   squares.size <= groups.size and every at, square in squares { adds_up(square, groups[at].size) }
 }
 
 // Each amount is made of the counts for that very candidate and position, each weighted by the
 // turnouts at its size.
-pub spec fn is_merge_of(
-  amounts: [List<Ballots>],
-  squares: [List<List<Ballots>>],
-  groups: [SizeGroup],
-) -> Bool {
+pub spec fn is_merge_of(amounts: [List<Ballots>], squares: [[[Int]]], groups: [SizeGroup]) -> Bool {
   every candidate, row in amounts {
     every position, amount in row {
       amount == weighted_count(squares, groups, candidate, position)
@@ -34,7 +30,7 @@ pub spec fn is_merge_of(
 }
 
 pub spec fn weighted_count(
-  squares: [List<List<Ballots>>],
+  squares: [[[Int]]],
   groups: [SizeGroup],
   candidate: Int,
   position: Int,
@@ -45,7 +41,7 @@ pub spec fn weighted_count(
     + count_in(squares[last], candidate, position) * (groups.get(last)?.weight else 0)
 }
 
-pub spec fn count_in(square: [List<Ballots>], candidate: Int, position: Int) -> Int {
+pub spec fn count_in(square: [[Int]], candidate: Int, position: Int) -> Int {
   row = square.get(candidate) else return 0
   row.get(position) else 0
 }

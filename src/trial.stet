@@ -4,6 +4,8 @@ import ./count_reader { BadLine, CountReader }
 import ./counts { BrokenTotal, adds_up }
 import ./election { Ballots, Election }
 import ./exposure { Exposure }
+import ./output_format
+import ./soundness { is_sound, is_sound_so_far, squares_in }
 import ./tally { Tally, is_merge_of }
 
 // An excluded scheme has no exposure, so no part of it can reach the report.
@@ -17,32 +19,89 @@ pub type Exclusion =
   | bad_exit(ExitStatus)
   | left_process_running
 
-// `fault` is the first thing that was wrong with the output.
-pub type Trial { reader: CountReader, tally: Tally, pub readonly fault: Exclusion? = none }
-  claim if @fault is none { @reader.matches_text() }
+// `fault` is the first thing that was wrong with the output, all of which is in `printed`.
+pub type Trial {
+  reader: CountReader,
+  tally: Tally,
+  pub readonly fault: Exclusion? = none,
+  pub readonly printed: ProofOnly<List<u8>> = proof_only([]),
+}
+  claim @reader.width == @tally.candidate_count() > 0
+  claim (@fault is none) == is_sound_so_far(@printed, @reader.width, @tally.election.groups)
+  claim if @fault is none { @reader.text == @printed and are_in_step(@reader, @tally) }
+
+// The tally has merged just the squares that have been read.
+spec fn are_in_step(reader: CountReader, tally: Tally) -> Bool {
+  reader.matches_text() and tally.squares == reader.squares()
+}
+
+pub spec fn Trial.election(self) -> Election { @tally.election }
+pub spec fn Trial.candidate_count(self) -> Int { @reader.width }
+
+// Rules 1 and 3 in NOTES.md, for a scheme that printed `output` and then ended.
+pub spec fn is_right_verdict(
+  verdict: Outcome,
+  output: [u8],
+  ending: RunResult,
+  election: Election,
+  candidate_count: Int,
+) -> Bool {
+  deserves_merge = ending.status == :exited(0)
+    and ending.complete
+    and is_sound(output, candidate_count, election.groups)
+  match verdict {
+    :excluded(_) => not deserves_merge
+    :merged(exposure) => deserves_merge
+      and exposure.rows.size == candidate_count
+      and is_merge_of(exposure.rows, squares_in(output, candidate_count), election.groups)
+      and adds_up(exposure.rows, election.expected_ballots)
+      and exposure.total == election.expected_ballots
+  }
+}
 
 pub fn Trial.new(election: Frozen<Election>, candidate_count: Size) -> Trial {
   require candidate_count > 0
+  claim result.election() == election and result.candidate_count() == candidate_count
+  claim result.printed == []
 
   Trial { reader: CountReader(candidate_count), tally: Tally(election, candidate_count) }
 }
 
 // Takes the next piece of the scheme's output, which may end anywhere.
 pub fn Trial.receive(edit self, output: [u8]) {
-  claim @tally.election == old @tally.election
+  claim @election() == old @election() and @candidate_count() == old @candidate_count()
+  claim @printed == old @printed + output
 
   // Nothing that a scheme prints later makes up for a fault.
   claim if old @fault is not none { @fault == old @fault }
 
-  for byte in output {
-    if @fault is not none { return }
-    @fault = receive_byte(edit @reader, edit @tally, byte)
+  for at, byte in output {
+    invariant @printed == old @printed + output[..at]
+
+    if @fault is none {
+      @fault = receive_byte(edit @reader, edit @tally, byte)
+    } else {
+      proof soundness.fault_is_final(@printed, [byte], @reader.width, @tally.election.groups)
+    }
+
+    @printed = proof_only(@printed + [byte])
   }
 }
 
 fn receive_byte(edit reader: CountReader, edit tally: Tally, byte: u8) -> Exclusion? {
-  proved require reader.matches_text()
+  proved require are_in_step(reader, tally) and reader.width == tally.candidate_count()
+  proved require is_sound_so_far(reader.text, reader.width, tally.election.groups)
+  claim tally.election == old tally.election
+  claim reader.width == old reader.width == tally.candidate_count()
+  claim (result is none)
+    == is_sound_so_far(old reader.text + [byte], reader.width, tally.election.groups)
+  claim if result is none {
+    reader.text == old reader.text + [byte] and are_in_step(reader, tally)
+  }
 
+  proof output_format.one_more_byte(reader.text, byte, reader.width)
+  proof output_format.line_counts(output_format.open_line(reader.text))
+  proof output_format.line_counts(output_format.open_line(reader.text + [byte]))
   if not byte.is_space() and tally.next_size() is none { return :extra_output }
 
   square = reader.read(byte) catch line { return :bad_line(line) }
@@ -57,32 +116,25 @@ fn receive_byte(edit reader: CountReader, edit tally: Tally, byte: u8) -> Exclus
 }
 
 // Gives the verdict, once the scheme's process has ended.
-pub fn Trial.finish(edit self, ending: RunResult) -> Outcome {
-  claim (result is :merged(_))
-    == (ending.status == :exited(0)
-      and ending.complete
-      and @fault is none
-      and @tally.next_size() is none)
-  claim if old @fault is some(fault) { result == :excluded(fault) }
-  claim if result is :merged(exposure) {
-    adds_up(exposure.rows, old @tally.election.expected_ballots)
-  }
+pub fn Trial.finish(self, ending: RunResult) -> Outcome {
+  claim is_right_verdict(result, @printed, ending, @election(), @candidate_count())
+  claim if @fault is some(fault) { result == :excluded(fault) }
 
-  // The exposure is the one that this scheme's counts were merged into, with nobody's swapped.
-  claim if result is :merged(exposure) {
-    exposure.rows.size == old @tally.candidate_count()
-      and @tally.squares.size == old @tally.election.groups.size
-      and is_merge_of(exposure.rows, @tally.squares, old @tally.election.groups)
-  }
+  proof soundness.end_settles_it(@printed, @reader.width, @tally.election.groups)
 
   // A fault in the output comes first, since the scheme is stopped for it, and how it then ends is
   // a matter of timing.
-  if @fault is some(fault) { return :excluded(fault) }
+  if @fault is some(fault) {
+    proof soundness.fault_is_final(@printed, "\n", @reader.width, @tally.election.groups)
+    return :excluded(fault)
+  }
+
   if ending.status != :exited(0) { return :excluded(:bad_exit(ending.status)) }
   if not ending.complete { return :excluded(:left_process_running) }
 
-  @receive("\n")  // The last line needn't end in one.
-  if @fault is some(fault) { return :excluded(fault) }
-  if @tally.next_size() is some(size) { return :excluded(:missing_counts(size)) }
-  :merged(@tally.whole_exposure() else panic("no size is missing"))
+  var ended = copy self
+  ended.receive("\n")  // The last line needn't end in one.
+  if ended.fault is some(fault) { return :excluded(fault) }
+  if ended.tally.next_size() is some(size) { return :excluded(:missing_counts(size)) }
+  :merged(ended.tally.whole_exposure() else panic("no size is missing"))
 }

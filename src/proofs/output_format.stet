@@ -12,7 +12,7 @@ proof fn split_grows(bytes: [u8], byte: u8, is_separator: fn(u8) -> Bool) {
   }
 }
 
-proof fn line_counts(line: [u8]) {
+pub proof fn line_counts(line: [u8]) {
   spec word = open_word(line)
   claim counts_of(words_in(line))
     == ended_counts(line) + if word.size > 0 { [value_of_digits(word, 10)] } else { [] }
@@ -118,4 +118,25 @@ pub proof fn one_more_byte(output: [u8], byte: u8, width: Int) {
   line_counts(open_line(output))
   line_counts(open_line(longer))
   rows_grow(rows, row, width)
+}
+
+pub proof fn start_is_well_formed(output: [u8], byte: u8, width: Int) {
+  require is_well_formed(output + [byte], width)
+  claim is_well_formed(output, width)
+
+  characters_grow(output, byte)
+  output_grows(output, byte)
+  line_grows(open_line(output), byte)
+  line_counts(open_line(output))
+  line_counts(open_line(output + [byte]))
+}
+
+pub proof fn newline_ends_rows(output: [u8]) {
+  spec ended = output + ['\n']
+  claim ended_rows(ended) == rows_of(lines_in(output))
+  claim counts_of(words_in(open_line(ended))) == []
+  claim has_only_counts(ended) == has_only_counts(output)
+
+  split_grows(output, '\n', each => each == '\n')
+  characters_grow(output, '\n')
 }

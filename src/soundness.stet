@@ -1,0 +1,34 @@
+// When a scheme's output is a sound answer for an election. Only claims use these definitions.
+part proofs/soundness
+
+import ./election { SizeGroup }
+import ./output_format { counts_of, ended_rows, has_only_counts, is_well_formed, lines_in }
+import ./output_format { open_line, rows_left_over, rows_of, squares_of, words_in }
+import ./tally { totals_hold }
+
+// For each size in turn there's a line for each of the `width` candidates, with a count for each
+// position, and each line and column adds up to the size. There's nothing else.
+pub spec fn is_sound(output: [u8], width: Int, groups: [SizeGroup]) -> Bool {
+  rows = rows_of(lines_in(output))
+  has_only_counts(output)
+    and rows.size == groups.size * width
+    and rows.all(row => row.size == width)
+    and totals_hold(squares_in(output, width), groups)
+}
+
+pub spec fn squares_in(output: [u8], width: Int) -> [[[Int]]] {
+  squares_of(rows_of(lines_in(output)), width)
+}
+
+// No fault can be seen yet in output that's still arriving.
+pub spec fn is_sound_so_far(output: [u8], width: Int, groups: [SizeGroup]) -> Bool {
+  squares = squares_of(ended_rows(output), width)
+  is_well_formed(output, width)
+    and totals_hold(squares, groups)
+    and (squares.size < groups.size or is_between_squares(output, width))
+}
+
+pub spec fn is_between_squares(output: [u8], width: Int) -> Bool {
+  rows_left_over(ended_rows(output), width).size == 0
+    and counts_of(words_in(open_line(output))).size == 0
+}

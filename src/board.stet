@@ -1,7 +1,8 @@
 // Keeps every scheme's trial in a slot of its own, so that the order of their news can't matter.
 import exec { RunResult }
 import ./election { Election }
-import ./trial { Outcome, Trial }
+import ./soundness { is_sound, is_sound_so_far }
+import ./trial { Outcome, Trial, is_right_verdict }
 
 pub type News = printed(List<u8>) | ended(RunResult)
 
@@ -11,19 +12,51 @@ type Slot { trial: Trial, outcome: Outcome? = none }
 pub type Board { slots: List<Slot> }
 
 pub fn Board.new(election: Election, candidate_count: Size, scheme_count: Size) -> Board {
+  require candidate_count > 0
+  claim result.slots.size == scheme_count
+  claim every slot in result.slots {
+    slot.outcome is none
+      and slot.trial.printed == []
+      and slot.trial.election() == election
+      and slot.trial.candidate_count() == candidate_count
+  }
+
   trial = Trial(Frozen.of(election), candidate_count)
   Board { slots: List.filled(scheme_count, Slot { trial }) }
 }
 
 pub fn Board.record(edit self, scheme: Size, news: News) {
   require scheme < @slots.size
+  spec before = (old @slots)[scheme].trial
 
   // One scheme's news changes nothing for any other.
   claim identical(@slots, (old @slots).with_item_at(scheme, @slots[scheme]))
 
-  // A scheme that has ended gets a verdict, which is only a merge if it exited with 0.
+  // Output is added to what its own scheme has printed. It gives no verdict, and undoes no fault.
+  claim if news is :printed(output) {
+    @slots[scheme].trial.printed == before.printed + output
+      and @slots[scheme].trial.election() == before.election()
+      and @slots[scheme].trial.candidate_count() == before.candidate_count()
+      and @outcome(scheme) == old @outcome(scheme)
+      and (before.fault is none or @slots[scheme].trial.fault == before.fault)
+  }
+
+  // A scheme that has ended gets the verdict that its output and its exit deserve.
   claim if news is :ended(ending) {
-    @outcome(scheme) is some(verdict) and (verdict is :excluded(_) or ending.status == :exited(0))
+    @outcome(scheme) is some(verdict)
+      and is_right_verdict(
+        verdict,
+        before.printed,
+        ending,
+        before.election(),
+        before.candidate_count(),
+      )
+      and identical(@slots[scheme].trial, before)
+  }
+
+  // If it had a fault, that's the reason, however soon it was stopped.
+  claim if news is :ended(_) and before.fault is some(fault) {
+    @outcome(scheme) == :excluded(fault)
   }
 
   @slots[scheme].record(news)
@@ -37,7 +70,22 @@ fn Slot.record(edit self, news: News) {
 }
 
 // Returns true if the scheme's output has already ruled it out.
-pub fn Board.has_fault(self, scheme: Size) -> Bool { @slots[scheme].trial.fault is not none }
+pub fn Board.has_fault(self, scheme: Size) -> Bool {
+  require scheme < @slots.size
+  spec trial = @slots[scheme].trial
+  spec width = trial.candidate_count()
+  spec groups = trial.election().groups
+  claim result == not is_sound_so_far(trial.printed, width, groups)
+
+  // The scheme is stopped for this, so nothing that it might still print could make it sound.
+  claim every rest: List<u8> {
+    not (result and is_sound(trial.printed + rest, width, groups))
+  } by {
+    if result { soundness.stays_unsound(trial.printed, rest, width, groups) }
+  }
+
+  @slots[scheme].trial.fault is not none
+}
 
 // Returns none until the scheme has ended.
 pub fn Board.outcome(self, scheme: Size) -> Outcome? { @slots[scheme].outcome }

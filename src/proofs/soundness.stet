@@ -70,3 +70,12 @@ pub proof fn end_settles_it(output: [u8], width: Int, groups: [SizeGroup]) {
   squares_keep_signs(rows_of(lines_in(output)), width)
   if is_sound(output, width, groups) { sound_counts_fit(squares_in(output, width), groups) }
 }
+
+pub proof fn stays_unsound(output: [u8], rest: [u8], width: Int, groups: [SizeGroup]) {
+  require width > 0, not is_sound_so_far(output, width, groups)
+  claim not is_sound(output + rest, width, groups)
+
+  fault_is_final(output, rest, width, groups)
+  fault_is_final(output + rest, "\n", width, groups)
+  end_settles_it(output + rest, width, groups)
+}

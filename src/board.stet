@@ -109,3 +109,21 @@ pub fn order_is_irrelevant(
   swapped.record(first, first_news)
   proof_only(identical(in_order, swapped))
 }
+
+// It makes no difference where the pipe splits a scheme's output, even to the reason for a fault.
+pub fn splitting_is_irrelevant(
+  board: Board,
+  scheme: Size,
+  first: List<u8>,
+  second: List<u8>,
+) -> ProofOnly<Bool> {
+  require scheme < board.slots.size
+  claim result
+
+  proof trial.pieces_join(board.slots[scheme].trial, first, second)
+  var whole = copy board, split = copy board
+  whole.record(scheme, :printed(first + second))
+  split.record(scheme, :printed(first))
+  split.record(scheme, :printed(second))
+  proof_only(identical(whole, split))
+}

@@ -75,20 +75,49 @@ pub fn Trial.receive(edit self, output: [u8]) {
   // Nothing that a scheme prints later makes up for a fault.
   claim if old @fault is not none { @fault == old @fault }
 
+  // The pieces leave no trace.
+  claim identical((old self).after_bytes(output), some(self))
+
   for at, byte in output {
     invariant @printed == old @printed + output[..at]
+    invariant identical((old self).after_bytes(output[..at]), some(self))
 
-    if @fault is none {
-      @fault = receive_byte(edit @reader, edit @tally, byte)
-    } else {
-      proof soundness.fault_is_final(@printed, [byte], @reader.width, @tally.election.groups)
-    }
-
-    @printed = proof_only(@printed + [byte])
+    @receive_byte(byte)
   }
 }
 
-fn receive_byte(edit reader: CountReader, edit tally: Tally, byte: u8) -> Exclusion? {
+// The trial after it has received `output` a byte at a time. It's none if a step would panic.
+pub spec fn Trial.after_bytes(self, output: [u8]) -> Trial? {
+  byte = output.last() else return self
+  before = @after_bytes(output[..output.size - 1]) else return none
+  before.after_byte(byte)
+}
+
+fn Trial.after_byte(self, byte: u8) -> Trial? {
+  var trial = copy self
+  trial.receive_byte(byte)
+  trial
+}
+
+pub proof fn pieces_join(trial: Trial, first: [u8], second: [u8]) {
+  claim if trial.after_bytes(first) is some(midway) {
+    identical(trial.after_bytes(first + second), midway.after_bytes(second))
+  }
+
+  if second.size > 0 { pieces_join(trial, first, second[..second.size - 1]) }
+}
+
+fn Trial.receive_byte(edit self, byte: u8) {
+  if @fault is none {
+    @fault = merge_byte(edit @reader, edit @tally, byte)
+  } else {
+    proof soundness.fault_is_final(@printed, [byte], @reader.width, @tally.election.groups)
+  }
+
+  @printed = proof_only(@printed + [byte])
+}
+
+fn merge_byte(edit reader: CountReader, edit tally: Tally, byte: u8) -> Exclusion? {
   proved require are_in_step(reader, tally) and reader.width == tally.candidate_count()
   proved require is_sound_so_far(reader.text, reader.width, tally.election.groups)
   claim tally.election == old tally.election

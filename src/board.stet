@@ -1,5 +1,6 @@
 // Keeps every scheme's trial in a slot of its own, so that the order of their news can't matter.
 import exec { RunResult }
+import ./count_reader
 import ./election { Election }
 import ./soundness { is_sound, is_sound_so_far }
 import ./trial { Outcome, Trial, is_right_verdict }
@@ -28,6 +29,9 @@ pub fn Board.new(election: Election, candidate_count: Size, scheme_count: Size) 
 pub fn Board.record(edit self, scheme: Size, news: News) {
   require scheme < @slots.size
   spec before = (old @slots)[scheme].trial
+
+  // Nothing that a scheme prints can crash the simulator, and take the other schemes with it.
+  claim never panics except [count_reader.too_many_lines]
 
   // One scheme's news changes nothing for any other.
   claim identical(@slots, (old @slots).with_item_at(scheme, @slots[scheme]))

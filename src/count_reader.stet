@@ -63,6 +63,10 @@ pub fn CountReader.read(edit self, byte: u8) -> List<List<Ballots>>? {
     }
   }
 
+  claim if succeeds and result is some(square) {
+    square.size == @width and square.all(row => row.size == @width)
+  }
+
   // A refusal names the line that the byte is on.
   claim if fails BadLine(bad) { bad.line == (old @text).count_of('\n') + 1 }
 
@@ -96,7 +100,10 @@ fn CountReader.end_line(edit self) {
     @rows.push(replace(edit @row, []))
   }
 
-  @line += 1
+  @line = @line.checked_add(1) else too_many_lines()
 }
+
+// It would take centuries to print this many.
+pub fn too_many_lines() -> never { panic("a scheme printed 2^63 lines") }
 
 fn CountReader.bad_line(self, flaw: Flaw) -> BadLine { BadLine { line: @line, flaw } }

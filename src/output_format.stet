@@ -32,6 +32,7 @@ pub spec fn squares_of(rows: [[Int]], width: Int) -> [[[Int]]] {
 
 pub spec fn rows_left_over(rows: [[Int]], width: Int) -> [[Int]] {
   claim width <= 0 or result.size < width
+  claim every row in result { rows.has(row) }
 
   if not 0 < width <= rows.size { return rows }
   rows_left_over(rows[width..], width)

@@ -120,6 +120,7 @@ fn Trial.receive_byte(edit self, byte: u8) {
 fn merge_byte(edit reader: CountReader, edit tally: Tally, byte: u8) -> Exclusion? {
   proved require are_in_step(reader, tally) and reader.width == tally.candidate_count()
   proved require is_sound_so_far(reader.text, reader.width, tally.election.groups)
+  claim never panics except [count_reader.too_many_lines]
   claim tally.election == old tally.election
   claim reader.width == old reader.width == tally.candidate_count()
   claim (result is none)

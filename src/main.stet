@@ -9,7 +9,8 @@ import system
 import unicode
 import ./election { Election }
 import ./precinct_table
-import ./report { SchemeResult }
+import ./ranking { SchemeResult }
+import ./report
 import ./runner { Plan }
 
 // Compares how fairly ballot rotation schemes share the positions among candidates.

@@ -2,43 +2,16 @@
 import printf
 import unicode { Align }
 import ./election { Election, decimal_places, one }
-import ./exposure { Exposure }
+import ./ranking { Compared, Excluded, Ranking, SchemeResult }
 import ./reasons
-import ./spread { Spread }
-import ./trial { Outcome }
-
-pub data SchemeResult { name: Text, outcome: Outcome }
-
-// A scheme that was merged, with its spread at each position.
-data Compared { name: Text, exposure: Exposure, spreads: List<Spread> }
-
-fn Compared.widest_gap(self) -> Int {
-  @spreads.map(spread => spread.gap).max() else panic("there's a first position")
-}
 
 pub fn render(election: Election, candidates: [Text], results: [SchemeResult]) -> Text {
   require not candidates.is_empty()
 
-  var compared = List<Compared>(), excluded = List<List<Text>>()
-  for scheme in results.sorted_by(each => each.name[..]) {
-    match scheme.outcome {
-      :merged(exposure) => {
-        spreads = List.filled_by(candidates.size, position => Spread.at(exposure, position))
-        compared.push(Compared { name: scheme.name, exposure, spreads })
-      }
-      :excluded(why) => excluded.push([scheme.name, reasons.exclusion_text(why, candidates)])
-    }
-  }
-
-  // The sort is stable, so schemes that tie stay in order of name.
-  compared.sort_by(scheme => (scheme.spreads[0].gap, scheme.widest_gap()))
-
+  Ranking { compared, excluded } = Ranking.of(results)
   layout = Layout { candidates, places: places_needed(election, compared) }
   var sections: List<Text> = [layout.summary(election), layout.comparison(compared)]
-  if not excluded.is_empty() {
-    sections.push("Excluded\n" + unicode.format_table(excluded, []))
-  }
-
+  if not excluded.is_empty() { sections.push(layout.exclusions(excluded)) }
   for scheme in compared { sections.push(layout.exposures(scheme)) }
   sections.join("\n")
 }
@@ -85,12 +58,18 @@ fn Layout.comparison(self, compared: [Compared]) -> Text {
       @names(first.worst),
       @ballots(first.gap),
       percentage(first.gap, scheme.exposure.total),
-      @ballots(scheme.widest_gap()),
+      @ballots(scheme.widest_gap),
     ])
   }
 
   "Spread in first position, fairest scheme first\n"
     + unicode.format_table(rows, [:left, :left, :left, :right, :right, :right])
+}
+
+fn Layout.exclusions(self, excluded: [Excluded]) -> Text {
+  rows: List<List<Text>> =
+    excluded.map(scheme => [scheme.name, reasons.exclusion_text(scheme.reason, @candidates)])
+  "Excluded\n" + unicode.format_table(rows, [])
 }
 
 fn Layout.exposures(self, scheme: Compared) -> Text {

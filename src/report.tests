@@ -1,5 +1,6 @@
 import ./counts { Counts }
 import ./election { Ballots }
+import ./exposure { Exposure }
 import ./precinct_table
 
 // A scheme's result in an election with one precinct size.

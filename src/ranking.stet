@@ -1,4 +1,6 @@
 // Puts the schemes in the order that the report lists them.
+part proofs/ranking
+
 import ./exposure { Exposure }
 import ./spread { Spread }
 import ./trial { Exclusion, Outcome }
@@ -40,6 +42,18 @@ pub fn Ranking.of(results: [SchemeResult]) -> Ranking {
   compared.sort_by(scheme => (scheme.spreads[0].gap, scheme.widest_gap, scheme.name[..]))
   excluded.sort_by(scheme => scheme.name[..])
   Ranking { compared, excluded }
+}
+
+// The ranking doesn't depend on the order in which the results are given.
+pub proof fn order_is_irrelevant(results: [SchemeResult], shuffled: [SchemeResult]) {
+  require is_permutation(results, shuffled), results.all_distinct(scheme => scheme.name)
+  claim if Ranking.of(results) returns one and Ranking.of(shuffled) returns other {
+    identical(one, other)
+  } by {
+    if Ranking.of(results) returns one and Ranking.of(shuffled) returns other {
+      only_one_order(one, other, results)
+    }
+  }
 }
 
 spec fn listed(compared: [Compared], excluded: [Excluded]) -> [SchemeResult] {

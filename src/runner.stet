@@ -2,7 +2,7 @@
 import children { Children }
 import exec { RunResult }
 import logging
-import ./board { Board }
+import ./board { Board, News }
 import ./election { Election }
 import ./reasons
 import ./trial { Outcome }
@@ -17,6 +17,31 @@ const process_tree: exec.ProcessGroup = :tree(1s)
 
 // Returns the outcome of each scheme, in the plan's order.
 pub fn run_schemes(plan: Plan, election: Election) -> List<Outcome> {
+  claim result.size == plan.schemes.size
+
+  // Every scheme gets the whole time limit, and is asked about the election's sizes in their order.
+  claim before Children<Size>.add(_, _, _, timeout, _) { timeout == plan.time_limit }
+  claim before Children<Size>.send(_, _, input) {
+    input == election.groups.flat_map(group => signed_decimal(group.size) + ['\n'])
+  }
+
+  // A scheme is only stopped early for a fault of its own.
+  claim before Children<Size>.stop(_, stopped) { last Board.has_fault(_, stopped) returned true }
+
+  // The board is only told what a process has just done, and under that scheme's number.
+  claim before Board.record(_, scheme, news) {
+    last Children<Size>.next(_) returned event and is_news_of(event, scheme, news)
+  }
+
+  // It's told all of that.
+  claim after Children<Size>.next(_) returned some(:output(scheme, output)) {
+    Board.record(_, scheme, :printed(output)) called
+  }
+
+  claim after Children<Size>.next(_) returned some(:exited(scheme, ending)) {
+    Board.record(_, scheme, :ended(ending)) called
+  }
+
   sizes = election.groups.map(group => "{group.size}\n").join("")
   var board = Board(election, plan.candidates.size, plan.schemes.size)
   var processes = Children<Size>.new(max_queued_bytes: sizes.size)
@@ -53,6 +78,13 @@ pub fn run_schemes(plan: Plan, election: Election) -> List<Outcome> {
   }
 
   List.filled_by(plan.schemes.size, scheme => outcome_of(board, scheme))
+}
+
+spec fn is_news_of(event: children.Event<Size>?, scheme: Size, news: News) -> Bool {
+  match news {
+    :printed(output) => event == :output(scheme, output)
+    :ended(ending) => event == :exited(scheme, ending)
+  }
 }
 
 fn outcome_of(board: Board, scheme: Size) -> Outcome {

@@ -1,5 +1,6 @@
 // These tests run the real main on a simulated machine, with scripted schemes.
 import exec { Script }
+import sim
 import server/scenarios { CommandResult, run_command, start_command, write_file }
 
 const race = "-p precincts.csv -c Ann,Bo -t 10s"
@@ -102,6 +103,12 @@ data ModelPrecinct { size: Small, percent: Percent }
 data ModelScheme { offset: Small, step: Small, fault: Fault, seconds: Small, seconds_again: Small }
 
 const names = ["Ann", "Bo", "Cy"]
+const model_race = "-p model.csv -c Ann,Bo,Cy -t 10s"
+
+fn write_model_table(precincts: [ModelPrecinct]) {
+  rows = precincts.map(precinct => "{precinct.size},{precinct.percent}%\n")
+  write_file("model.csv", "size,turnout\n{rows.join("")}")
+}
 
 fn ModelScheme.count(self, size: Int, candidate: Int, position: Int) -> Int {
   var count = 0
@@ -112,7 +119,7 @@ fn ModelScheme.count(self, size: Int, candidate: Int, position: Int) -> Int {
   count
 }
 
-fn ModelScheme.script(self, precincts: [ModelPrecinct], seconds: Int) -> Script {
+fn ModelScheme.script(self, precincts: [ModelPrecinct], seconds: Int, piece_size: Int) -> Script {
   var lines = List<Text>()
   for size in 0..=9 {
     if not precincts.any(precinct => precinct.size == size) { continue }
@@ -130,9 +137,10 @@ fn ModelScheme.script(self, precincts: [ModelPrecinct], seconds: Int) -> Script 
   }
 
   var script = Script { code: if @fault is :crashes { 1 } else { 0 }, steps: [:read_to_end] }
-  for line in lines {
-    script.steps.push(:sleep(1s * seconds / lines.size))
-    script.steps.push(:stdout("{line}\n"))
+  pieces = "{lines.join("\n")}\n".bytes.chunks(piece_size).map(piece => piece.utf8_lossy())
+  for piece in pieces {
+    script.steps.push(:sleep(1s * seconds / pieces.size))
+    script.steps.push(:stdout(piece))
   }
 
   if @fault is :hangs { script.steps.push(:sleep(1h)) }
@@ -149,36 +157,79 @@ fn amounts_in(line: Str) -> List<Int> {
   line.words().filter_map(word => Hundredths.read(word)?.units)
 }
 
-fn expect_model(printed: Str, name: Str, scheme: ModelScheme, precincts: [ModelPrecinct]) {
-  is_sound = scheme.fault is :sound
-  compared = section(printed, "Spread in first position, fairest scheme first")
-  expect compared.any(line => line.starts_with(name)) == is_sound
-  expect section(printed, "Excluded").any(line => line.starts_with(name)) == not is_sound
+// Returns the cells of a table's line, which have two or more spaces between them.
+fn cells_in(line: Str) -> List<Text> {
+  line.split_text("  ").map(cell => copy cell.trim()).filter(cell => not cell.is_empty())
+}
 
-  lines = section(printed, "Exposure under {name}")
-  expect lines.is_empty() == not is_sound
-  if not is_sound { return }
+// In hundredths of a ballot.
+fn ModelScheme.column(self, precincts: [ModelPrecinct], position: Int) -> List<Int> {
+  [0, 1, 2].map(candidate => {
+    precincts.sum(precinct => @count(precinct.size, candidate, position) * precinct.percent)
+  })
+}
 
-  total = precincts.sum(precinct => precinct.size * precinct.percent)
-  rows = [0, 1, 2].map(candidate => [0, 1, 2].map(position => {
-    precincts.sum(precinct => scheme.count(precinct.size, candidate, position) * precinct.percent)
-  }))
-
-  gaps = [0, 1, 2].map(position => {
-    column = rows.map(row => row[position]).sorted()
+fn ModelScheme.gaps(self, precincts: [ModelPrecinct]) -> List<Int> {
+  [0, 1, 2].map(position => {
+    column = @column(precincts, position).sorted()
     column[2] - column[0]
   })
+}
 
-  for candidate, row in rows {
-    expect lines[1 + candidate].starts_with(names[candidate])
-    expect amounts_in(lines[1 + candidate]) == row + [total]
+fn holders_text(column: [Int], amount: Int) -> Text {
+  holders = [0, 1, 2].filter(candidate => column[candidate] == amount)
+  if holders.size == 3 { "all tied" } else { holders.map(candidate => names[candidate]).join(", ") }
+}
+
+fn expect_exposures(printed: Str, name: Str, scheme: ModelScheme, precincts: [ModelPrecinct]) {
+  lines = section(printed, "Exposure under {name}")
+  expect lines.is_empty() == (scheme.fault is not :sound)
+  if lines.is_empty() { return }
+
+  total = precincts.sum(precinct => precinct.size * precinct.percent)
+  columns = [0, 1, 2].map(position => scheme.column(precincts, position))
+  for candidate, candidate_name in names {
+    expect lines[1 + candidate].starts_with(candidate_name)
+    expect amounts_in(lines[1 + candidate]) == columns.map(column => column[candidate]) + [total]
   }
 
   expect amounts_in(lines[4]) == [total, total, total]
-  expect amounts_in(lines[5]) == gaps
-  expect compared.any(line => {
-    line.starts_with(name) and amounts_in(line) == [gaps[0], gaps.sorted()[2]]
+  expect amounts_in(lines[5]) == scheme.gaps(precincts)
+}
+
+fn expect_comparison(line: Str, name: Str, scheme: ModelScheme, precincts: [ModelPrecinct]) {
+  cells = cells_in(line)
+  first = scheme.column(precincts, 0)
+  expect cells[..3]
+    == [name, holders_text(first, first.sorted()[2]), holders_text(first, first.sorted()[0])]
+
+  gaps = scheme.gaps(precincts)
+  expect amounts_in(line) == [gaps[0], gaps.sorted()[2]]
+
+  share = if gaps[0] == 0 { 0 } else { (gaps[0] * 10_000).ceil_div(first.sum()) }
+  expect Hundredths.read(cells[4].trim_suffix("%"))?.units == share
+}
+
+// The schemes are named s0, s1 and so on.
+fn expect_model(printed: Str, schemes: [ModelScheme], precincts: [ModelPrecinct]) {
+  var sound = List<Int>(), excluded = List<Text>()
+  for i, scheme in schemes {
+    expect_exposures(printed, "s{i}", scheme, precincts)
+    if scheme.fault is :sound { sound.push(i) } else { excluded.push("s{i}") }
+  }
+
+  expect section(printed, "Excluded").map(line => cells_in(line)[0]) == excluded
+
+  ranked = sound.sorted_by(i => {
+    gaps = schemes[i].gaps(precincts)
+    (gaps[0], gaps.sorted()[2], i)
   })
+
+  lines = section(printed, "Spread in first position, fairest scheme first")
+  expect lines.size == if ranked.is_empty() { 0 } else { 1 + ranked.size }
+  for place, i in ranked {
+    expect_comparison(lines[1 + place], "s{i}", schemes[i], precincts)
+  }
 }
 
 test "the report matches the model, whatever order the schemes start and finish in" (
@@ -186,25 +237,42 @@ test "the report matches the model, whatever order the schemes start and finish 
   others: List<ModelPrecinct>,
   schemes: [ModelScheme; 3],
   jobs_again: Small,
+  piece_size_again: Small,
 ) with scenarios {
   precincts = [first] + others.first_items(8)
   with_tool(() => {
-    rows = precincts.map(precinct => "{precinct.size},{precinct.percent}%\n")
-    write_file("model.csv", "size,turnout\n{rows.join("")}")
-    options = "-p model.csv -c Ann,Bo,Cy -t 10s"
-
+    write_model_table(precincts)
     for i, scheme in schemes {
-      Exec.register_once("./s{i}", scheme.script(precincts, scheme.seconds))
+      Exec.register_once("./s{i}", scheme.script(precincts, scheme.seconds, piece_size: 6))
     }
 
-    ran = run_command("{options} -j 3 s0 s1 s2")
-    for i, scheme in schemes { expect_model(ran.stdout, "s{i}", scheme, precincts) }
+    ran = run_command("{model_race} -j 3 s0 s1 s2")
+    expect_model(ran.stdout, schemes, precincts)
     expect ran.exit_code == if schemes.all(scheme => scheme.fault is :sound) { 0 } else { 1 }
 
     for i, scheme in schemes {
-      Exec.register_once("./s{i}", scheme.script(precincts, scheme.seconds_again))
+      Exec.register_once(
+        "./s{i}",
+        scheme.script(precincts, scheme.seconds_again, 1 + piece_size_again),
+      )
     }
 
-    expect run_command("{options} -j {1 + jobs_again} s2 s0 s1").stdout == ran.stdout
+    expect run_command("{model_race} -j {1 + jobs_again} s2 s0 s1").stdout == ran.stdout
+  })
+}
+
+test "three sound schemes are ranked as in the model, in any order on the command line" (
+  precincts: [ModelPrecinct; 2],
+  rotations: [(Small, Small); 3],
+) with scenarios {
+  schemes = rotations.map(((offset, step)) => {
+    ModelScheme { offset, step, fault: :sound, seconds: 0, seconds_again: 0 }
+  })
+
+  with_tool(() => {
+    write_model_table(precincts)
+    for i, scheme in schemes { Exec.register("./s{i}", scheme.script(precincts, 0, 1000)) }
+    ran = run_command("{model_race} {sim.one_of(["s0 s1 s2", "s2 s1 s0", "s1 s2 s0"])}")
+    expect_model(ran.stdout, schemes, precincts)
   })
 }

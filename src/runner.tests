@@ -44,6 +44,36 @@ test "waiting for a turn doesn't use up a scheme's time" {
   expect 18s <= Clock.monotonic() - began < 19s
 }
 
+test "a scheme that the others have left no room for waits, and fewer then run at once" {
+  Exec.register("./a", sound_after(9s))
+  began = Clock.monotonic()
+
+  // The first scheme still counts as running when the second is refused.
+  Exec.spawn.answer_next(:not_runnable)
+  Exec.spawn.answer_next(each(:failed(:too_many), :failed(:busy)))
+  expect run(["missing", "a", "a"]) is [:excluded(_), :merged(_), :merged(_)]
+  expect 18s <= Clock.monotonic() - began < 19s
+}
+
+test "a scheme that can't be started even by itself is excluded, and the next still runs" {
+  Exec.register("./a", sound_after(1s))
+  Exec.spawn.answer_next(:failed(:too_many))
+  expect run(["a", "a"]) is [:excluded(:bad_exit(:failed(:too_many))), :merged(_)]
+}
+
+test "a scheme that keeps printing gets no extra time, and doesn't use up another's" {
+  var chatty = Script { ignores_signals: true }
+  for _ in 0..60 {
+    chatty.steps.append([:stdout("\n"), :stderr("."), :sleep(1s)])
+  }
+
+  Exec.register("./chatty", chatty)
+  Exec.register("./a", sound_after(9s))
+  began = Clock.monotonic()
+  expect run(["chatty", "a"], jobs: 1) is [:excluded(:bad_exit(:timed_out)), :merged(_)]
+  expect 19s <= Clock.monotonic() - began < 20s
+}
+
 test "a scheme is stopped at its first broken total" {
   Exec.register("./a", Script { steps: [:stdout("2 1\n2 1\n"), :sleep(1h)] })
   began = Clock.monotonic()

@@ -56,9 +56,11 @@ scheme killed "$counts; kill -9 \$\$"
 scheme miscounts 'printf "2 1\n2 1\n"; sleep 600'
 scheme floods 'exec /usr/bin/env yes'
 scheme leaves "$counts; sleep 600 & echo \$! > left.pid"
+scheme escapes "$counts; setsid sh -c 'echo \$\$ > escaped.pid; exec sleep 600' > /dev/null 2>&1 &"
+scheme kills-group "$counts; kill 0"
 echo 'not a program' > not-executable
 expect_exit 1 "$PROGRAM" $race -t 60s \
-  yes brief-helper crashes killed miscounts floods leaves not-executable missing
+  yes brief-helper crashes killed miscounts floods leaves escapes kills-group not-executable missing
 expect_line out '^yes +Ann +Bo +1.0 '
 expect_line out '^brief-helper +Ann +Bo +1.0 '
 expect_line out '^crashes +it exited with code 3$'
@@ -66,18 +68,26 @@ expect_line out '^killed +it was killed by signal 9$'
 expect_line out '^miscounts +for size 3, the counts for position 1 add up to 4$'
 expect_line out '^floods +line 1 of its output'
 expect_line out '^leaves +it left a process running'
+expect_line out '^escapes +it left a process running'
+expect_line out '^kills-group +it was killed by signal 15$'
 expect_line out "^not-executable +it couldn't be started"
 expect_line out "^missing +it couldn't be started"
 expect_line err 'scheme="crashes".*stderr="out of paper"'
 [ "$(grep -c '^Exposure under' out)" = 2 ]
 is_gone left.pid
+is_gone escaped.pid
 
-# Schemes that never end, whether they are silent, deaf to signals or printing without a pause.
+# Schemes that never end, whether they are silent, deaf to signals, suspended or printing without a
+# pause. The sound one that runs beside them is still compared.
 scheme hangs "trap '' TERM; $counts; sleep 600 & echo \$! > hung.pid; wait"
 scheme endless-line 'tr "\0" " " < /dev/zero'
 scheme endless-errors 'exec /usr/bin/env yes >&2'
-expect_exit 1 "$PROGRAM" $race -t 3s -j 3 hangs endless-line endless-errors
-[ "$(grep -c 'it timed out$' out)" = 3 ]
+scheme suspends "$counts; kill -STOP \$\$"
+scheme closes-output "$counts; exec >&- 2>&-; sleep 600"
+expect_exit 1 "$PROGRAM" $race -t 3s -j 6 \
+  hangs endless-line endless-errors suspends closes-output yes
+[ "$(grep -c 'it timed out$' out)" = 5 ]
+expect_line out '^yes +Ann +Bo +1.0 '
 is_gone hung.pid
 
 # Each of these waits for the other, so they only finish if they run at once.

@@ -62,9 +62,19 @@ test "excluded schemes are named, and none of their numbers appear" with scenari
 test "input that can't be used is refused before any scheme starts" with scenarios {
   with_tool(() => {
     write_file("bad.csv", "size,turnout\n5,1\n-5,1\n")
+    write_file("no-turnout.csv", "size\n5\n")
+    write_file("bad-turnout.csv", "size,turnout\n5,62\n")
+    write_file("ragged.csv", "size,turnout\n1,200,0.5\n")
+    write_file("empty.csv", "size,turnout\n")
+    write_file("huge.csv", "size,turnout\n10000000000000,1\n")
     cases = [
       ("-p nowhere.csv -c Ann,Bo -t 1s a", "nowhere.csv: no such file or folder"),
       ("-p bad.csv -c Ann,Bo -t 1s a", "bad.csv: line 3: the size must be"),
+      ("-p no-turnout.csv -c Ann,Bo -t 1s a", "the first line names no column \"turnout\""),
+      ("-p bad-turnout.csv -c Ann,Bo -t 1s a", "line 2: the turnout must be"),
+      ("-p ragged.csv -c Ann,Bo -t 1s a", "ragged.csv: line 2: "),
+      ("-p empty.csv -c Ann,Bo -t 1s a", "there are no precincts"),
+      ("-p huge.csv -c Ann,Bo -t 1s a", "more than nine trillion"),
       ("-p precincts.csv -c Ann,,Bo -t 1s a", "a candidate's name is blank"),
       ("-p precincts.csv -c Ann,ann -t 1s a", "two candidates are named ann"),
       ("-p precincts.csv -c Ann,Bo -t 0s a", "must be more than 0s"),

@@ -1,4 +1,4 @@
-import ./election { SizeGroup }
+import ./election { SizeGroup, one }
 
 test "columns are found by name, in any order and case, and others are ignored" {
   election =
@@ -6,6 +6,26 @@ test "columns are found by name, in any order and case, and others are ignored" 
   expect election.groups
     == [SizeGroup { size: 4, weight: 250_000 }, SizeGroup { size: 10, weight: 500_000 }]
   expect election.precinct_count == 2 and election.expected_ballots == 6_000_000
+}
+
+test "every row counts once, with its own size and turnout" (rows: List<(u8, Turnout, Bool)>) {
+  var table = "turnout,size\n1,0\n"
+  for (size, turnout, is_percentage) in rows {
+    cell = if is_percentage {
+      "{turnout / 10_000}.{(turnout % 10_000).zero_pad(4)}%"
+    } else {
+      "{turnout / one}.{(turnout % one).zero_pad(6)}"
+    }
+
+    table.add("{cell},{size}\n")
+  }
+
+  precincts = rows.map(((size, turnout, _)) => Precinct { size, turnout })
+  expect parse(table) == Election.of(precincts + [Precinct { size: 0, turnout: one }])
+}
+
+test "a spreadsheet's byte-order mark is ignored" {
+  expect parse("\u{feff}size,turnout\n3,1\n").expected_ballots == 3 * one
 }
 
 test "a turnout is a share or a percentage" {

@@ -1,5 +1,5 @@
 import ./counts { Counts }
-import ./election { Ballots }
+import ./election { Ballots, Precinct, Turnout }
 import ./exposure { Exposure }
 import ./precinct_table
 
@@ -69,6 +69,32 @@ test "amounts keep their decimals even when the total is whole" {
   election = precinct_table.parse("size,turnout\n1000000,0.000001\n")
   report = render(election, ["X", "Y"], [merged("a", election, [[1, 999_999], [999_999, 1]])])
   expect report.contains("\nX         0.000001  0.999999  1.000000\n")
+}
+
+type Millionths = Decimal(6)
+
+test "every amount is printed exactly, with no more decimals than are needed" (
+  first: u32,
+  second: u32,
+  turnout: Turnout,
+) {
+  size = Int(first) + second
+  election = Election.of([Precinct { size, turnout }]) else panic("it fits")
+  rows: List<List<Ballots>> = [[first, second], [second, first]]
+  report = render(election, ["X", "Y"], [merged("a", election, rows)])
+  line = report.lines().first_where(each => each.starts_with("X ")) else panic("X has a line")
+  cells = line.words().list()[1..].map(cell => cell.replace(",", ""))
+  expect cells.map(cell => Millionths.read(cell)?.units else -1)
+    == [Int(first) * turnout, Int(second) * turnout, size * turnout]
+  expect cells.any(cell => not (cell.contains(".") and cell.ends_with("0")))
+}
+
+test "the largest election is reported exactly" {
+  most = Int.max_value()
+  election = precinct_table.parse("size,turnout\n{most},0.000001\n")
+  report = render(election, ["X", "Y"], [merged("a", election, [[most - 1, 1], [1, most - 1]])])
+  expect report.contains("  9,223,372,036,854.775805     100.00%  ")
+  expect report.contains("\nTotal     9,223,372,036,854.775807  9,223,372,036,854.775807\n")
 }
 
 test "an election in which nobody votes has no spread" {

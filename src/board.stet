@@ -124,7 +124,6 @@ pub fn splitting_is_irrelevant(
   require scheme < board.slots.size
   claim result
 
-  proof trial.pieces_join(board.slots[scheme].trial, first, second)
   var whole = copy board, split = copy board
   whole.record(scheme, :printed(first + second))
   split.record(scheme, :printed(first))

@@ -1,7 +1,7 @@
 // Reads a scheme's output into squares of counts, with a line for each candidate.
 //
-// It takes a byte at a time and keeps no text. So it doesn't matter where a pipe splits the output,
-// and a scheme that prints an endless line can't fill the memory.
+// It takes a byte at a time, and only proofs keep the text. So it doesn't matter where a pipe
+// splits the output, and a scheme that prints an endless line can't fill the memory.
 import ./election { Ballots }
 import ./output_format { ended_counts, ended_rows, is_well_formed, open_line, open_word }
 import ./output_format { rows_left_over, squares_of }

@@ -89,7 +89,6 @@ fn group_neighbors(precincts: [Precinct]) -> List<SizeGroup> {
       == precincts[..at].sum(each => each.size * each.turnout)
     invariant every size: Int { weight_at(groups, size) == turnout_at(precincts[..at], size) }
     invariant sizes_rise(groups) and has_same_sizes(groups, precincts[..at])
-    invariant groups.last()?.size == precincts[..at].last()?.size
 
     if groups.last() is some(last) and last.size == precinct.size {
       groups[groups.size - 1].weight += precinct.turnout

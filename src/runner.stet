@@ -33,7 +33,7 @@ pub fn run_schemes(plan: Plan, election: Election) -> List<Outcome> {
     last Children<Size>.next(_) returned event and is_news_of(event, scheme, news)
   }
 
-  // It's told all of that.
+  // No output and no exit is kept from the board.
   claim after Children<Size>.next(_) returned some(:output(scheme, output)) {
     Board.record(_, scheme, :printed(output)) called
   }

@@ -38,7 +38,8 @@ spec fn are_in_step(reader: CountReader, tally: Tally) -> Bool {
 pub spec fn Trial.election(self) -> Election { @tally.election }
 pub spec fn Trial.candidate_count(self) -> Int { @reader.width }
 
-// Rules 1 and 3 in NOTES.md, for a scheme that printed `output` and then ended.
+// A scheme is merged exactly when it ended cleanly and its output is sound, and then its exposure
+// is made of the counts in that output.
 pub spec fn is_right_verdict(
   verdict: Outcome,
   output: [u8],
@@ -75,11 +76,10 @@ pub fn Trial.receive(edit self, output: [u8]) {
   // Nothing that a scheme prints later makes up for a fault.
   claim if old @fault is not none { @fault == old @fault }
 
-  // The pieces leave no trace.
+  // The result depends on the bytes alone, and not on where the pieces end.
   claim identical((old self).after_bytes(output), some(self))
 
   for at, byte in output {
-    invariant @printed == old @printed + output[..at]
     invariant identical((old self).after_bytes(output[..at]), some(self))
 
     @receive_byte(byte)
@@ -97,14 +97,6 @@ fn Trial.after_byte(self, byte: u8) -> Trial? {
   var trial = copy self
   trial.receive_byte(byte)
   trial
-}
-
-pub proof fn pieces_join(trial: Trial, first: [u8], second: [u8]) {
-  claim if trial.after_bytes(first) is some(midway) {
-    identical(trial.after_bytes(first + second), midway.after_bytes(second))
-  }
-
-  if second.size > 0 { pieces_join(trial, first, second[..second.size - 1]) }
 }
 
 fn Trial.receive_byte(edit self, byte: u8) {

@@ -57,13 +57,6 @@ proof fn rows_grow(rows: [[Int]], row: [Int], width: Int) {
   if width <= rows.size { rows_grow(rows[width..], row, width) }
 }
 
-proof fn characters_grow(output: [u8], byte: u8) {
-  claim has_only_counts(output + [byte])
-    == (has_only_counts(output)
-      and byte is '0'..='9' | ' ' | '\t' | '\r' | '\n'
-      and (output.last() != '\r' or byte == '\n'))
-}
-
 pub proof fn one_more_byte(output: [u8], byte: u8, width: Int) {
   require width > 0, is_well_formed(output, width)
 
@@ -112,7 +105,6 @@ pub proof fn one_more_byte(output: [u8], byte: u8, width: Int) {
     }
   }
 
-  characters_grow(output, byte)
   output_grows(output, byte)
   line_grows(open_line(output), byte)
   line_counts(open_line(output))
@@ -124,10 +116,8 @@ pub proof fn start_is_well_formed(output: [u8], byte: u8, width: Int) {
   require is_well_formed(output + [byte], width)
   claim is_well_formed(output, width)
 
-  characters_grow(output, byte)
   output_grows(output, byte)
   line_grows(open_line(output), byte)
-  line_counts(open_line(output))
   line_counts(open_line(output + [byte]))
 }
 
@@ -138,5 +128,4 @@ pub proof fn newline_ends_rows(output: [u8]) {
   claim has_only_counts(ended) == has_only_counts(output)
 
   split_grows(output, '\n', each => each == '\n')
-  characters_grow(output, '\n')
 }

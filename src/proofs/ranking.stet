@@ -24,11 +24,6 @@ proof fn has_no_ties(ranking: Ranking, results: [SchemeResult]) {
   require is_ranking_of(ranking, results), results.all_distinct(scheme => scheme.name)
   claim ranking.compared.strictly_sorted(ranks_above)
   claim ranking.excluded.strictly_sorted((a, b) => a.name < b.name)
-
-  all = listed(ranking.compared, ranking.excluded)
-  permutation_distinct(all, results, scheme => scheme.name)
-  prove every i, scheme in ranking.compared { all[i].name == scheme.name }
-  prove every i, scheme in ranking.excluded { all[ranking.compared.size + i].name == scheme.name }
 }
 
 proof fn has_same_schemes(one: Ranking, other: Ranking) {

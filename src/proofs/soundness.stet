@@ -7,8 +7,6 @@ proof fn fault_outlasts_byte(output: [u8], byte: u8, width: Int, groups: [SizeGr
 
   output_format.start_is_well_formed(output, byte, width)
   output_format.one_more_byte(output, byte, width)
-  output_format.line_counts(open_line(output))
-  output_format.line_counts(open_line(output + [byte]))
 }
 
 pub proof fn fault_is_final(output: [u8], rest: [u8], width: Int, groups: [SizeGroup]) {
@@ -18,7 +16,6 @@ pub proof fn fault_is_final(output: [u8], rest: [u8], width: Int, groups: [SizeG
   if rest.last() is some(byte) {
     start = rest[..rest.size - 1]
     fault_is_final(output, start, width, groups)
-    prove output + rest == output + start + [byte]
     if is_sound_so_far(output + rest, width, groups) {
       fault_outlasts_byte(output + start, byte, width, groups)
     }

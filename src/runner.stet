@@ -25,6 +25,11 @@ pub fn run_schemes(plan: Plan, election: Election) -> List<Outcome> {
     input == election.groups.flat_map(group => signed_decimal(group.size) + ['\n'])
   }
 
+  // Schemes are judged on the same election and race that they're asked about.
+  claim before Board.new(judged, candidate_count, _) {
+    judged == election and candidate_count == plan.candidates.size
+  }
+
   // A scheme is only stopped early for a fault of its own.
   claim before Children<Size>.stop(_, stopped) { last Board.has_fault(_, stopped) returned true }
 

@@ -27,7 +27,8 @@
   a scheme.
 - A scheme is stopped at the first fault in its output, and that fault is the reason that's reported.
 - Counts are whole numbers with spaces or tabs between them. Blank lines, CR LF and a missing last
-  newline are allowed, and any other text on standard output excludes the scheme.
+  newline are allowed, and any other text on standard output excludes the scheme, even a form feed
+  or a CR in the middle of a line.
 - A scheme is excluded if a process that it started is still running a second after it exits.
 - A scheme's name is its path as typed. A bare name is a file in the current folder, and isn't looked
   up in PATH.

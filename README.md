@@ -45,23 +45,48 @@ each column has to add up to the size. Then it exits with 0.
 
 ## What's proved
 
-- A scheme is merged exactly when its process exited with 0 and left nothing running, no fault was
-  found in its output, and its counts for every size were accepted. An excluded one has no numbers
-  to report.
-- Counts are accepted exactly when each candidate's and each position's add up to the size.
-- In a merged scheme, each candidate's exposures add up to the expected ballots, and so do each
-  position's.
-- Every precinct's turnout is counted once, under its own size, and merging a size adds exactly its
-  counts times those turnouts.
+**The precincts,** from the rows that were read out of the table:
+- Every precinct's turnout is counted once, under its own size.
+- What a scheme is sent has each of the table's sizes once, from the smallest up, and no others.
+
+**A scheme's verdict,** from the bytes that it printed and the way that its process ended:
+- It's merged exactly when it exited with 0, left nothing running, and printed just what "Writing a
+  scheme" asks for, with every line and column adding up. So a sound scheme is never excluded for
+  its output. An excluded one has no numbers to report. src/soundness.stet and
+  src/output_format.stet define sound output.
+- Each exposure in a merged scheme is the sum, over the sizes, of the count that it printed for that
+  candidate and position, times the turnouts at that size.
+- Each candidate's exposures add up to the expected ballots, and so do each position's.
+- A scheme is only stopped before its time limit if nothing that it might still print could make it
+  sound. The fault that stopped it is then the reason, however it ends.
+- Judging a scheme can't crash the simulator, whatever it prints, short of 2^63 lines.
+
+**Order and timing:**
 - Recording one scheme's output or exit changes nothing for another, and recording two schemes' in
   either order gives the same results.
+- It makes no difference where the pipe splits a scheme's output, even to the reason for a fault.
+- Each piece of output and each exit that the process library reports is recorded under that
+  scheme's number, and nothing else is. Each process is given the whole time limit.
+
+**The ranking,** up to the point where it's turned into text:
 - A spread is the real gap between the candidates with the most and the least exposure, and those
   candidates are found with all their ties.
+- Every scheme is listed once, with its own outcome and spreads. Compared ones are in order of their
+  spread in first position, then their widest spread, then their name. Excluded ones are by name.
+- Schemes with different names get the same ranking in whatever order their results are given.
 
 ## What's only tested
 
-- Reading the table, reading the schemes' output and passing it to the checks above, and ranking and
-  printing the results. Whole reports are compared with a model that lays out every ballot, and with
-  each other in different finishing orders.
-- Running the processes: passing on each one's output and exit, the time limit, the log, and leaving
-  nothing running. The scripts in test/ try real ones, and a million precincts.
+- Reading the command line and the table.
+- Running the processes: that each scheme's program is started and sent its input, that its outcome
+  is paired with its name, waiting for a turn, enforcing the time limit, the log, and leaving
+  nothing running. The scripts in test/ try real processes, and a million precincts.
+- That an excluded scheme's reason describes what went wrong, and its wording.
+- Printing the report, including its amounts and percentages, and the exit code. Whole reports are
+  compared with a model that lays out every ballot, and with each other in different finishing
+  orders and with the output split in different places.
+
+## What's checked as it runs
+
+- A scheme has ended before its outcome is read, and an amount is never rounded as it's printed. If
+  either were false, the simulator would panic and print no report.

@@ -101,6 +101,17 @@ expect_exit 0 "$PROGRAM" $race -t 60s -j 2 ping pong
   expect_exit 0 "$PROGRAM" $race -t 60s -j 100 $(seq 100 | sed 's/.*/yes/')
 )
 
+# Nobody reads the log for a while, as under a pager, and the noisy schemes fill its pipe. The time
+# limit is still kept, and a scheme that prints more than a pipe holds still finishes within it.
+scheme noisy "printf '%01000d' 0 >&2; $counts"
+scheme roomy "sleep 1; yes '' | head -n 500000; $counts"
+scheme overdue "sleep 5; $counts"
+"$PROGRAM" $race -t 4s -j 4 roomy overdue $(seq 100 | sed 's/.*/noisy/') 2>&1 > out |
+  { sleep 6; cat > err; }
+expect_line out '^roomy +Ann +Bo +1.0 '
+expect_line out '^overdue +it timed out$'
+[ "$(grep -c 'scheme ended' err)" = 102 ]
+
 # Stopping the simulator stops its schemes, and prints no partial report.
 rm hung.pid
 "$PROGRAM" $race -t 60s yes hangs > out 2> err &

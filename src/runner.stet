@@ -15,8 +15,10 @@ pub data Plan { schemes: List<Text>, candidates: List<Text>, time_limit: Duratio
 // helpers that exit just after their parent, as Python's multiprocessing has.
 const process_tree: exec.ProcessGroup = :tree(1s)
 
-// Returns the outcome of each scheme, in the plan's order.
-pub fn run_schemes(plan: Plan, election: Election) -> List<Outcome> {
+// Returns the outcome of each scheme, in the plan's order. Their clocks keep running while this is
+// held up, so it mustn't print, log or read a file, any of which may block.
+pub fn run_schemes(plan: Plan, election: Election) -> List<Outcome>
+  uses programs, exec.any_program, tasks, Clock.monotonic {
   claim result.size == plan.schemes.size
 
   // Every scheme gets the whole time limit, and is asked about the election's sizes in their order.

@@ -1,9 +1,10 @@
 // Runs each scheme in a child process of its own, several at a time, and logs how each one ends.
 import children { Children }
 import exec { RunResult }
-import logging
+import queue { Queue }
 import ./board { Board, News }
 import ./election { Election }
+import ./exit_log
 import ./reasons
 import ./trial { Outcome }
 
@@ -15,10 +16,17 @@ pub data Plan { schemes: List<Text>, candidates: List<Text>, time_limit: Duratio
 // helpers that exit just after their parent, as Python's multiprocessing has.
 const process_tree: exec.ProcessGroup = :tree(1s)
 
-// Returns the outcome of each scheme, in the plan's order. Their clocks keep running while this is
-// held up, so it mustn't print, log or read a file, any of which may block.
-pub fn run_schemes(plan: Plan, election: Election) -> List<Outcome>
-  uses programs, exec.any_program, tasks, Clock.monotonic {
+// Returns the outcome of each scheme, in the plan's order.
+pub fn run_schemes(plan: Plan, election: Election) -> List<Outcome> {
+  with exit_log.Entries = Queue<exit_log.Entry>.new(plan.schemes.size) {
+    exit_log.write_during(() => watch_schemes(plan, election))
+  }
+}
+
+// The schemes' clocks keep running while this is held up, so it mustn't print, write to the log or
+// read a file, any of which may block.
+fn watch_schemes(plan: Plan, election: Election) -> List<Outcome>
+    uses programs, exec.any_program, tasks, Clock.monotonic, exit_log.Entries {
   claim result.size == plan.schemes.size
 
   // Every scheme gets the whole time limit, and is asked about the election's sizes in their order.
@@ -76,7 +84,7 @@ pub fn run_schemes(plan: Plan, election: Election) -> List<Outcome>
         }
         :exited(scheme, ending) => {
           board.record(scheme, :ended(ending))
-          log_ending(plan, scheme, ending, outcome_of(board, scheme))
+          exit_log.add(log_entry(plan, scheme, ending, outcome_of(board, scheme)))
           ended += 1
         }
         :error(_, _) | :writable(_) => {}
@@ -121,20 +129,12 @@ fn supervise(
   processes.close(scheme)
 }
 
-fn log_ending(plan: Plan, scheme: Size, ending: RunResult, outcome: Outcome) {
-  name = plan.schemes[scheme]
-  var fields: List<(LogLine, LogLine)> = [
-    ("scheme", "{name}"),
-    ("status", "{reasons.status_text(ending.status)}"),
-  ]
-
-  if not ending.error.is_empty() {
-    fields.push(("stderr", "{ending.error.utf8_lossy().trim()}"))
+fn log_entry(plan: Plan, scheme: Size, ending: RunResult, outcome: Outcome) -> exit_log.Entry {
+  exclusion: Text? = if outcome is :excluded(why) {
+    reasons.exclusion_text(why, plan.candidates)
+  } else {
+    none
   }
 
-  logging.info("scheme ended", fields)
-  if outcome is :excluded(why) {
-    reason = reasons.exclusion_text(why, plan.candidates)
-    logging.warn("scheme excluded", [("scheme", "{name}"), ("reason", "{reason}")])
-  }
+  exit_log.Entry { scheme: plan.schemes[scheme], ending, exclusion }
 }

@@ -91,3 +91,21 @@ test "each exit is logged, with the scheme's own errors and any total that faile
     `warn: scheme excluded scheme="bad" reason="for size 3, the counts for position 1 add up to 4"`,
   ]
 }
+
+// On the simulated machine it takes a few milliseconds to start a process.
+fn run_crowd(first: Script, others: Size, time_limit: Duration) -> Outcome {
+  Exec.register("./first", first)
+  Exec.register("./other", Script { steps: [:stdout(sound)] })
+  schemes: List<Text> = ["first"] + List.filled(others, "other")
+  plan = Plan { schemes, candidates: ["Ann", "Bo"], time_limit, jobs: schemes.size }
+  run_schemes(plan, precinct_table.parse("size,turnout\n10,0.5\n3,1\n"))[0]
+}
+
+test "a scheme's time isn't used up by starting the others" {
+  expect run_crowd(sound_after(10ms), others: 300, time_limit: 200ms) is :merged(_)
+}
+
+test "a scheme gets no extra time while the others start" {
+  late = Script { steps: [:sleep(400ms), :stdout(sound)] }
+  expect run_crowd(late, others: 300, time_limit: 200ms) == :excluded(:bad_exit(:timed_out))
+}

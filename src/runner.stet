@@ -35,6 +35,12 @@ fn watch_schemes(plan: Plan, election: Election) -> List<Outcome>
     input == election.groups.flat_map(group => signed_decimal(group.size) + ['\n'])
   }
 
+  // Only `wait` feeds the schemes, reads from them and enforces their limits. So none of them is
+  // kept waiting for more than one other to start.
+  claim before exec.start(_, _) {
+    after Children<Size>.add(_, _, _, _, _) returned _ { Children<Size>.wait called }
+  }
+
   // Schemes are judged on the same election and race that they're asked about.
   claim before Board.new(judged, candidate_count, _) {
     judged == election and candidate_count == plan.candidates.size

@@ -2,6 +2,7 @@
 import children { Children }
 import exec { RunResult }
 import queue { Queue }
+import tasks
 import ./board { Board, News }
 import ./election { Election }
 import ./exit_log
@@ -15,6 +16,10 @@ pub data Plan { schemes: List<Text>, candidates: List<Text>, time_limit: Duratio
 // A scheme may be a script, so everything that it starts has to end with it. The second is for
 // helpers that exit just after their parent, as Python's multiprocessing has.
 const process_tree: exec.ProcessGroup = :tree(1s)
+
+// The running schemes get a turn of up to this long before another starts. A wait that has no time
+// at all may be canceled before it reads or writes anything.
+const pause_before_start = 5ms
 
 // Returns the outcome of each scheme, in the plan's order.
 pub fn run_schemes(plan: Plan, election: Election) -> List<Outcome> {
@@ -68,20 +73,23 @@ fn watch_schemes(plan: Plan, election: Election) -> List<Outcome>
   var processes = Children<Size>.new(max_queued_bytes: sizes.size)
   var started = 0, ended = 0, jobs = plan.jobs
   while ended < plan.schemes.size {
-    while started < plan.schemes.size and started - ended < jobs {
+    // This comes before the start, since it wouldn't look at the running schemes if a start that
+    // failed had left an event.
+    has_room = started < plan.schemes.size and started - ended < jobs
+    tasks.limit_waits(if has_room { pause_before_start } else { forever }, () => processes.wait())
+
+    if has_room {
       child = start(plan.schemes[started], plan.candidates.size)
 
       // If the other schemes have used up the open files or processes, this one waits for a turn.
       if child is :failed(:too_many | :busy) and started > ended {
         jobs = started - ended
-        break
+      } else {
+        supervise(edit processes, started, child, plan.time_limit, sizes)
+        started += 1
       }
-
-      supervise(edit processes, started, child, plan.time_limit, sizes)
-      started += 1
     }
 
-    processes.wait()
     while processes.next() is some(event) {
       match take event {
         :output(scheme, output) => {

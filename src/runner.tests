@@ -1,5 +1,6 @@
 import exec { FakeExec, FakeStreams, Script, Scripts }
 import system { FakeLog }
+import tasks
 import ./precinct_table
 
 with Exec, Scripts = FakeExec.new(), Net = FakeStreams.new(), Log = FakeLog.new()
@@ -46,13 +47,20 @@ test "waiting for a turn doesn't use up a scheme's time" {
 
 test "a scheme that the others have left no room for waits, and fewer then run at once" {
   Exec.register("./a", sound_after(9s))
+  Exec.register("./quick", sound_after(2s))
   began = Clock.monotonic()
 
-  // The first scheme still counts as running when the second is refused.
-  Exec.spawn.answer_next(:not_runnable)
-  Exec.spawn.answer_next(each(:failed(:too_many), :failed(:busy)))
-  expect run(["missing", "a", "a"]) is [:excluded(_), :merged(_), :merged(_)]
-  expect 18s <= Clock.monotonic() - began < 19s
+  // The third start is refused while the first scheme is running, so the last two run one by one.
+  (outcomes, _) = tasks.all(
+    () => run(["a", "quick", "a", "a"], jobs: 2),
+    () => {
+      _ = tasks.sleep(1s)
+      Exec.spawn.answer_next(each(:failed(:too_many), :failed(:busy)))
+    },
+  )
+
+  expect outcomes is [:merged(_), :merged(_), :merged(_), :merged(_)]
+  expect 27s <= Clock.monotonic() - began < 28s
 }
 
 test "a scheme that can't be started even by itself is excluded, and the next still runs" {
@@ -95,7 +103,7 @@ test "each exit is logged, with the scheme's own errors and any total that faile
 // On the simulated machine it takes a few milliseconds to start a process.
 fn run_crowd(first: Script, others: Size, time_limit: Duration) -> Outcome {
   Exec.register("./first", first)
-  Exec.register("./other", Script { steps: [:stdout(sound)] })
+  Exec.register("./other", Script { steps: [:stdout(sound)], runnable: each(true, false) })
   schemes: List<Text> = ["first"] + List.filled(others, "other")
   plan = Plan { schemes, candidates: ["Ann", "Bo"], time_limit, jobs: schemes.size }
   run_schemes(plan, precinct_table.parse("size,turnout\n10,0.5\n3,1\n"))[0]

@@ -92,6 +92,14 @@ test "input that can't be used is refused before any scheme starts" with scenari
   })
 }
 
+test "an option that's given twice is refused, and neither value is dropped" with scenarios {
+  with_tool(() => {
+    write_file("north.csv", "size,turnout\n7,1\n")
+    ran = run_command("{each("-p north.csv", "-c Cy", "-t 1s", "-j 1 -j 2")} {race} a")
+    expect ran.exit_code == 2 and ran.stdout == "" and ran.stderr.contains("was given twice")
+  })
+}
+
 test "a report that can't be written exits with 3" with scenarios {
   with_tool(() => {
     Exec.register("./swap", printing("2 1\n1 2\n5 5\n5 5\n", delay: 1s))

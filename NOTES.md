@@ -42,4 +42,5 @@
   precinct may have a size of 0, and schemes are asked about it like any other.
 - Column names may be in any order or case, and other columns are ignored.
 - Candidates' names can't be blank, contain a comma or differ only in case.
+- An option that's given twice is refused.
 - If the simulator is stopped by a signal, its schemes are killed and there's no report.

@@ -81,6 +81,6 @@ fn compare_schemes(options: Options) -> u8 {
 }
 
 fn main() -> u8 {
-  options = cli.read<Options>("rotation") catch e { return cli.report(e) }
+  options = cli.read<Options>("rotation", reject_repeats: true) catch e { return cli.report(e) }
   compare_schemes(options) catch e { io.report(2, "rotation: {system.unquoted_line(e.message)}") }
 }

@@ -8,6 +8,11 @@ test "columns are found by name, in any order and case, and others are ignored" 
   expect election.precinct_count == 2 and election.expected_ballots == 6_000_000
 }
 
+test "other columns may share a name" {
+  expect parse("size,Notes,turnout,{each("Notes", "notes")}\n10,a,0.5,b\n").expected_ballots
+    == 5 * one
+}
+
 test "every row counts once, with its own size and turnout" (rows: List<(u8, Turnout, Bool)>) {
   var table = "turnout,size\n1,0\n"
   for (size, turnout, is_percentage) in rows {

@@ -13,6 +13,41 @@ test "other columns may share a name" {
     == 5 * one
 }
 
+type Heading = notes | notes_in_capitals | blank | space | any(Text)
+
+fn Heading.text(self) -> Text {
+  match self {
+    :notes => "notes"
+    :notes_in_capitals => "NOTES"
+    :blank => ""
+    :space => " "
+    :any(text) => text
+  }
+}
+
+test "only the two columns matter, whatever stands around them, and neither may come twice" (
+  others: List<(Heading, Text)>,
+  size_at: u8,
+  turnout_at: u8,
+) {
+  var headings = others.map(other => other.0.text()), cells = others.map(other => copy other.1)
+  is_ambiguous = headings.any(heading => heading.trim().lower_ascii() is "size" | "turnout")
+  for (place, heading, cell) in [(size_at, "size", "10"), (turnout_at, "turnout", "0.5")] {
+    at = Int(place) % (headings.size + 1)
+    headings.insert(at, heading)
+    cells.insert(at, cell)
+  }
+
+  var table = csv.Writer.for_programs(',')
+  table.write_row(headings)
+  table.write_row(cells)
+  if is_ambiguous {
+    expect parse(table.take_text()) fails :not_csv(csv.ParseError { kind: :duplicate_column, .. })
+  } else {
+    expect parse(table.take_text()) == parse("size,turnout\n10,0.5\n")
+  }
+}
+
 test "every row counts once, with its own size and turnout" (rows: List<(u8, Turnout, Bool)>) {
   var table = "turnout,size\n1,0\n"
   for (size, turnout, is_percentage) in rows {

@@ -40,7 +40,8 @@
 - A turnout is refused if it's finer than a millionth, or is above 1 with no % sign.
 - The table is refused if it has no precincts, or over about nine trillion expected ballots. A
   precinct may have a size of 0, and schemes are asked about it like any other.
-- Column names may be in any order or case, and other columns are ignored.
+- Column names may be in any order or case, and other columns are ignored. A table with two `size`
+  or two `turnout` columns is refused, and so is a row that's longer or shorter than the first.
 - Candidates' names can't be blank, contain a comma or differ only in case.
 - An option that's given twice is refused.
 - If the simulator is stopped by a signal, its schemes are killed and there's no report.

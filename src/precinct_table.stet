@@ -29,13 +29,19 @@ pub fn parse(text: Str) -> Election {
 }
 
 fn read_precincts(text: Str) -> List<Precinct> {
-  var reader = csv.named_reader(text, ',')
-  reader.rename_columns(name => name.trim().lower_ascii())
-  size_column = find_column(reader.names, "size")
-  turnout_column = find_column(reader.names, "turnout")
+  // `named_reader` would refuse a repeated name even among the columns that aren't used.
+  var reader = csv.reader(text, ',')
+  if not reader.next() { fail Problem.no_column("size") }
+  names: List<Text> = reader.row.map(name => name.trim().lower_ascii())
+  size_column = find_column(names, "size", reader.line)
+  turnout_column = find_column(names, "turnout", reader.line)
 
   var precincts = List<Precinct>()
   while reader.next() {
+    if reader.row.size != names.size {
+      fail csv.ParseError { line: reader.line, kind: :wrong_cell_count }
+    }
+
     // A spreadsheet saves a blank row as a line of commas.
     if reader.row.all(cell => cell.is_blank()) { continue }
     size = parse_size(reader.row[size_column].trim()) else fail Problem.bad_size(reader.line)
@@ -47,7 +53,11 @@ fn read_precincts(text: Str) -> List<Precinct> {
   precincts
 }
 
-fn find_column(names: [Text], wanted: Str) -> Size {
+fn find_column(names: [Text], wanted: Str, line: Size) -> Size {
+  if names.count(name => name == wanted) > 1 {
+    fail csv.ParseError { line, kind: :duplicate_column }
+  }
+
   names.find_where(name => name == wanted) else fail Problem.no_column(wanted)
 }
 

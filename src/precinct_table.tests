@@ -90,7 +90,9 @@ test "a table that can't be used says why" {
   expect parse("size,voted\n5,1\n") fails :no_column("turnout")
   expect parse("size,turnout\n") fails :no_precincts
   expect parse("size,turnout\n1,200,0.5\n") fails :not_csv(_)
+  expect parse("size,turnout,name\n1,0.5\n") fails :not_csv(_)
   expect parse("size,Size,turnout\n1,2,0.5\n") fails :not_csv(_)
+  expect parse("size,turnout,turnout\n1,1,0.5\n") fails :not_csv(_)
   expect parse("size,turnout\n9223372036854775807,1\n") fails :too_many_ballots
 }
 

@@ -9,6 +9,9 @@ import ./reasons
 // `exclusion` is the reason, in words, if the scheme was excluded.
 pub data Entry { scheme: Text, ending: RunResult, exclusion: Text? }
 
+// The log drops the end of a longer text, and the end of a scheme's errors is what matters.
+const max_field_bytes = 1000
+
 pub locked port Entries = Queue<Entry> { handle }
 locked port Writer = cores.Crew<()>
 
@@ -47,7 +50,8 @@ fn write(entry: Entry) {
   ]
 
   if not entry.ending.error.is_empty() {
-    fields.push(("stderr", "{entry.ending.error.utf8_lossy().trim()}"))
+    errors = entry.ending.error.utf8_lossy()
+    fields.push(("stderr", "{errors.trim().last_bytes(max_field_bytes)}"))
   }
 
   logging.info("scheme ended", fields)

@@ -21,12 +21,23 @@ pub spec fn column_sum(rows: [[Int]], position: Int) -> Int {
   rows.sum(row => row.get(position) else 0)
 }
 
+spec fn is_broken(broken: BrokenTotal, rows: [[Int]], size: Int) -> Bool {
+  match broken {
+    :candidate(index, total) => index < rows.size and total == rows[index].sum() and total != size
+    :position(index, total) =>
+      index < rows.size and total == column_sum(rows, index) and total != size
+  }
+}
+
 // Fails with a BrokenTotal unless each ballot could have every candidate once and every position
 // filled.
 pub fn Counts.check(size: Ballots, take rows: List<List<Ballots>>) -> Counts {
   require rows.all(row => row.size == rows.size)
   claim succeeds == adds_up(old rows, size)
   claim if succeeds { result.size == size and result.rows == old rows }
+
+  // The total that it names is really there, and is really wrong.
+  claim if fails BrokenTotal(broken) { is_broken(broken, old rows, size) }
 
   for candidate, row in rows {
     total = row.sum(count => i128(count))

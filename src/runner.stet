@@ -36,9 +36,13 @@ fn watch_schemes(plan: Plan, election: Election) -> List<Outcome>
 
   // Every scheme gets the whole time limit, and is asked about the election's sizes in their order.
   claim before Children<Size>.add(_, _, _, timeout, _) { timeout == plan.time_limit }
-  claim before Children<Size>.send(_, _, input) {
-    input == election.groups.flat_map(group => signed_decimal(group.size) + ['\n'])
-  }
+  claim before Children<Size>.send(_, _, input) { input == lines_of_sizes(election) }
+
+  // Nothing else cuts a scheme's time short, or holds up its output.
+  claim never uses Children.set_time_limit
+  claim never uses Children.pause
+  claim never uses Children.stop_all
+  claim never uses Exec.signal except [Children.add, Children.wait, Children.stop]
 
   // Only `wait` feeds the schemes, reads from them and enforces their limits. So none of them is
   // kept waiting for more than one other to start.
@@ -50,6 +54,16 @@ fn watch_schemes(plan: Plan, election: Election) -> List<Outcome>
   claim before Board.new(judged, candidate_count, _) {
     judged == election and candidate_count == plan.candidates.size
   }
+
+  claim before start(_, candidate_count) { candidate_count == plan.candidates.size }
+
+  // A process is filed under the number of the scheme that it was started for.
+  claim before Children<Size>.add(_, scheme, _, _, _) {
+    last start(name, _) returned _ and name == plan.schemes[scheme]
+  }
+
+  // What's returned for a scheme is the board's verdict on it.
+  claim every scheme, outcome in result { Board.outcome(_, scheme) returned some(outcome) }
 
   // A scheme is only stopped early for a fault of its own.
   claim before Children<Size>.stop(_, stopped) { last Board.has_fault(_, stopped) returned true }
@@ -68,7 +82,7 @@ fn watch_schemes(plan: Plan, election: Election) -> List<Outcome>
     Board.record(_, scheme, :ended(ending)) called
   }
 
-  sizes = election.groups.map(group => "{group.size}\n").join("")
+  sizes = list_sizes(election)
   var board = Board(election, plan.candidates.size, plan.schemes.size)
   var processes = Children<Size>.new(max_queued_bytes: sizes.size)
   var started = 0, ended = 0, jobs = plan.jobs
@@ -114,6 +128,16 @@ spec fn is_news_of(event: children.Event<Size>?, scheme: Size, news: News) -> Bo
     :printed(output) => event == :output(scheme, output)
     :ended(ending) => event == :exited(scheme, ending)
   }
+}
+
+spec fn lines_of_sizes(election: Election) -> [u8] {
+  election.groups.flat_map(group => signed_decimal(group.size) + ['\n'])
+}
+
+fn list_sizes(election: Election) -> Text {
+  claim result.bytes == lines_of_sizes(election)
+
+  election.groups.map(group => "{group.size}\n").join("")
 }
 
 fn outcome_of(board: Board, scheme: Size) -> Outcome {

@@ -18,6 +18,10 @@ pub fn Spread.at(exposure: Exposure, position: Size) -> Spread {
       and result.worst.has(candidate) == rows.all(row => row[position] >= rows[candidate][position])
   }
 
+  // Nobody is listed twice, so the report can tell from a list's size that all are tied.
+  claim result.best.all_distinct(candidate => candidate)
+    and result.worst.all_distinct(candidate => candidate)
+
   // No scheme looks fairer than it is.
   claim every a in rows {
     every b in rows { a[position] - b[position] <= result.gap }
@@ -31,6 +35,7 @@ pub fn Spread.at(exposure: Exposure, position: Size) -> Spread {
 
 fn holders_of(amount: Int, amounts: [Int]) -> List<Size> {
   claim every holder in result { holder < amounts.size and amounts[holder] == amount }
+  claim result.all_distinct(holder => holder)
   claim every i in 0..amounts.size {
     if amounts[i] == amount { result.has(i) }
   }

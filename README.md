@@ -23,7 +23,8 @@ The report begins like this, and goes on to a table of exposures for each scheme
   in `0.625`, or a percentage, as in `62.5%`.
 - **An exposure** is in ballots: the sum, over the precincts, of the scheme's count times the turnout.
 - **The time limit** is elapsed time, for each scheme from its own start. One scheme runs for each
-  core, unless you set `--jobs`.
+  core, unless you set `--jobs`. Schemes that run at once share the processors, and the one thread
+  that checks their output, so if a scheme is near its limit, use `--jobs 1`.
 - **Excluded schemes** are named in the report, with the reason. Each scheme's exit, the end of its
   standard error and any total that failed are logged to standard error.
 - **The exit code** is 0 if every scheme was compared, 1 if any was excluded, 2 if the options or
@@ -66,11 +67,15 @@ each column has to add up to the size. Then it exits with 0.
   either order gives the same results.
 - It makes no difference where the pipe splits a scheme's output, even to the reason for a fault.
 - Each piece of output and each exit that the process library reports is recorded under that
-  scheme's number, and nothing else is. Each process is given the whole time limit.
+  scheme's number, and nothing else is. That it's recorded just once is only tested.
+- The process library is given the whole time limit for each process, and is only told to stop one
+  sooner for a fault in its output.
+- The loop that watches the schemes never prints, writes to the log or reads a file, and calls on
+  the process library to attend to them between any two starts.
 
 **The ranking,** up to the point where it's turned into text:
 - A spread is the real gap between the candidates with the most and the least exposure, and those
-  candidates are found with all their ties.
+  candidates are found with all their ties, each once.
 - Every scheme is listed once, with its own outcome and spreads. Compared ones are in order of their
   spread in first position, then their widest spread, then their name. Excluded ones are by name.
 - Schemes with different names get the same ranking in whatever order their results are given.
@@ -80,13 +85,16 @@ each column has to add up to the size. Then it exits with 0.
 - Reading the command line and the table.
 - Running the processes: that each scheme's program is started and sent its input, that its outcome
   is paired with its name, waiting for a turn, enforcing the time limit, the log, and leaving
-  nothing running. The scripts in test/ try real processes, and a million precincts.
-- That an excluded scheme's reason describes what went wrong, and its wording.
+  nothing running. The scripts in test/ try real processes, a log that isn't being read, and a
+  million precincts.
+- That an excluded scheme's reason describes what went wrong, and its wording. Only the check that
+  finds a broken total is proved to name a line or column that's wrong, with its real sum.
 - Printing the report, including its amounts and percentages, and the exit code. Whole reports are
   compared with a model that lays out every ballot, and with each other in different finishing
   orders and with the output split in different places.
 
 ## What's checked as it runs
 
-- A scheme has ended before its outcome is read, and an amount is never rounded as it's printed. If
-  either were false, the simulator would panic and print no report.
+- A scheme has ended before its outcome is read, the log's queue has room for its exit, and an
+  amount is never rounded as it's printed. If any of these were false, the simulator would panic and
+  print no report.

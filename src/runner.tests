@@ -118,7 +118,7 @@ test "a scheme gets no extra time while the others start" {
   expect run_crowd(late, others: 300, time_limit: 200ms) == :excluded(:bad_exit(:timed_out))
 }
 
-test "the log has the very end of a scheme's errors, even if their start is cut inside a character" {
+test "the log has the very end of a scheme's errors, even if they're cut inside a character" {
   last_words = "the real cause{each("", ".", "..")}"
   Exec.register("./a", Script { code: 1, steps: [:stderr("→".repeat(400) + last_words)] })
   _ = run(["a"])

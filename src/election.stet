@@ -1,4 +1,4 @@
-// The precincts of an election, grouped by size, since that's all that a scheme's counts depend on.
+// The precincts of an election, both in the table's order and grouped by size.
 
 // Turnouts and expected ballots are whole numbers of millionths, so that no sum is ever rounded.
 pub const decimal_places = 6
@@ -10,44 +10,39 @@ pub type Ballots = Int where it >= 0
 // The share of a precinct's ballots that are expected to be cast, in millionths.
 pub type Turnout = Int where 0 <= it <= one
 
-pub data Precinct { size: Ballots, turnout: Turnout }
+// `line` is the table's line on which the precinct's row begins.
+pub data Precinct { size: Ballots, turnout: Turnout, line: Size }
 
-// All the precincts of one size. `weight` is the sum of their turnouts, so it's what one ballot in
-// a scheme's counts for that size is worth, in millionths of a ballot cast.
+// Precincts of one size that share a scheme's counts. `weight` is the sum of their turnouts, so
+// it's what one ballot in those counts is worth, in millionths of a ballot cast.
 pub data SizeGroup { size: Ballots, weight: Int } where weight >= 0
 
 pub type Election {
+  pub readonly precincts: Frozen<List<Precinct>>,
   pub readonly groups: List<SizeGroup>,
-  pub readonly precinct_count: Size,
   pub readonly expected_ballots: Int,  // In millionths.
 }
   claim @expected_ballots == @groups.sum(group => group.size * group.weight)
+  claim @expected_ballots == @precincts.sum(precinct => precinct.size * precinct.turnout)
 
   // Each size comes once, from the smallest up, as a scheme's author is told.
   claim sizes_rise(@groups)
 
-// Returns none if the expected ballots don't fit in an Int, which takes over nine trillion.
-pub fn Election.of(precincts: [Precinct]) -> Election? {
-  claim (result is none)
-    == (precincts.sum(precinct => precinct.size * precinct.turnout) > Int.max_value())
-  claim if result is some(election) {
-    election.precinct_count == precincts.size
-      and election.expected_ballots == precincts.sum(precinct => precinct.size * precinct.turnout)
-  }
-
   // Every precinct counts once, under its own size and with its own turnout.
-  claim if result is some(election) {
-    every size: Int {
-      weight_at(election.groups, size) == turnout_at(precincts, size)
-    }
-  }
+  claim every size: Int { weight_at(@groups, size) == turnout_at(@precincts, size) }
 
   // The sizes are just those in the table, including any at which nobody is expected to vote.
-  claim if result is some(election) { has_same_sizes(election.groups, precincts) }
+  claim has_same_sizes(@groups, @precincts)
+
+// Returns none if the expected ballots don't fit in an Int, which takes over nine trillion.
+pub fn Election.of(take precincts: List<Precinct>) -> Election? {
+  claim (result is none)
+    == ((old precincts).sum(precinct => precinct.size * precinct.turnout) > Int.max_value())
+  claim if result is some(election) { election.precincts == old precincts }
 
   expected_ballots = try total_expected_ballots(precincts)
   groups = group_neighbors(precincts.sorted_by(precinct => precinct.size))
-  Election { groups, precinct_count: precincts.size, expected_ballots }
+  Election { precincts: Frozen.of(precincts), groups, expected_ballots }
 }
 
 pub spec fn sizes_rise(groups: [SizeGroup]) -> Bool {

@@ -1,5 +1,5 @@
 fn election_of(precincts: [(Ballots, Turnout)]) -> Election? {
-  Election.of(precincts.map(((size, turnout)) => Precinct { size, turnout }))
+  Election.of(precincts.map(((size, turnout)) => Precinct { size, turnout, line: 2 }))
 }
 
 test "precincts of one size are grouped, wherever they stand in the table" {
@@ -9,7 +9,7 @@ test "precincts of one size are grouped, wherever they stand in the table" {
     SizeGroup { size: 7, weight: 0 },
     SizeGroup { size: 10, weight: 750_000 },
   ]
-  expect election.precinct_count == 4
+  expect election.precincts.size == 4
   expect election.expected_ballots == 11_500_000
 }
 

@@ -47,7 +47,7 @@ fn read_precincts(text: Str) -> List<Precinct> {
     size = parse_size(reader.row[size_column].trim()) else fail Problem.bad_size(reader.line)
     turnout =
       parse_turnout(reader.row[turnout_column].trim()) else fail Problem.bad_turnout(reader.line)
-    precincts.push(Precinct { size, turnout })
+    precincts.push(Precinct { size, turnout, line: reader.line })
   }
 
   precincts

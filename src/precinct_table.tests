@@ -5,7 +5,7 @@ test "columns are found by name, in any order and case, and others are ignored" 
     parse("Turnout ,Precinct, SIZE\r\n0.5,\"Mill, East\",10\r\n,,\r\n\r\n 25% ,Dock, 4\r\n")
   expect election.groups
     == [SizeGroup { size: 4, weight: 250_000 }, SizeGroup { size: 10, weight: 500_000 }]
-  expect election.precinct_count == 2 and election.expected_ballots == 6_000_000
+  expect election.precincts.size == 2 and election.expected_ballots == 6_000_000
 }
 
 test "other columns may share a name" {
@@ -41,10 +41,11 @@ test "only the two columns matter, whatever stands around them, and neither may 
   var table = csv.Writer.for_programs(',')
   table.write_row(headings)
   table.write_row(cells)
+  line = 2 + headings.sum(heading => heading.count("\n"))
   if is_ambiguous {
     expect parse(table.take_text()) fails :not_csv(csv.ParseError { kind: :duplicate_column, .. })
   } else {
-    expect parse(table.take_text()) == parse("size,turnout\n10,0.5\n")
+    expect parse(table.take_text()) == Election.of([Precinct { size: 10, turnout: 500_000, line }])
   }
 }
 
@@ -60,8 +61,15 @@ test "every row counts once, with its own size and turnout" (rows: List<(u8, Tur
     table.add("{cell},{size}\n")
   }
 
-  precincts = rows.map(((size, turnout, _)) => Precinct { size, turnout })
-  expect parse(table) == Election.of(precincts + [Precinct { size: 0, turnout: one }])
+  var precincts: List<Precinct> = [Precinct { size: 0, turnout: one, line: 2 }]
+  for at, (size, turnout, _) in rows { precincts.push(Precinct { size, turnout, line: 3 + at }) }
+  expect parse(table) == Election.of(precincts)
+}
+
+test "a precinct's line is the one on which its row begins" {
+  table = "\nname,size,turnout\n\"Mill\nRoad\",9,1\n,,\n\nDock,4,0\nPark,9,1"
+  election = parse(table.replace("\n", each("\n", "\r\n")))
+  expect election.precincts.map(precinct => Int(precinct.line)) == [3, 7, 8]
 }
 
 test "a spreadsheet's byte-order mark is ignored" {

@@ -39,7 +39,7 @@ type Layout { candidates: [Text], places: Int }
 fn Layout.summary(self, election: Election) -> Text {
   expected = @ballots(election.expected_ballots)
   "{@candidates.size.with_noun("candidate", "candidates")}, "
-    + "{election.precinct_count.with_noun("precinct", "precincts")}, "
+    + "{election.precincts.size.with_noun("precinct", "precincts")}, "
     + "{expected} {if expected == "1" { "ballot" } else { "ballots" }} expected\n"
 }
 

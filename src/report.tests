@@ -79,7 +79,7 @@ test "every amount is printed exactly, with no more decimals than are needed" (
   turnout: Turnout,
 ) {
   size = Int(first) + second
-  election = Election.of([Precinct { size, turnout }]) else panic("it fits")
+  election = Election.of([Precinct { size, turnout, line: 2 }]) else panic("it fits")
   rows: List<List<Ballots>> = [[first, second], [second, first]]
   report = render(election, ["X", "Y"], [merged("a", election, rows)])
   line = report.lines().first_where(each => each.starts_with("X ")) else panic("X has a line")

@@ -1,29 +1,28 @@
 // Keeps every scheme's trial in a slot of its own, so that the order of their news can't matter.
 import exec { RunResult }
 import ./count_reader
-import ./election { Election }
 import ./soundness { is_sound, is_sound_so_far }
+import ./survey { Survey }
 import ./trial { Outcome, Trial, is_right_verdict }
 
 pub type News = printed(List<u8>) | ended(RunResult)
 
 type Slot { trial: Trial, outcome: Outcome? = none }
 
-// A scheme's number is its place on the command line.
+// A scheme's number is its place in the plan.
 pub type Board { slots: List<Slot> }
 
-pub fn Board.new(election: Election, candidate_count: Size, scheme_count: Size) -> Board {
+pub fn Board.new(surveys: [Survey], candidate_count: Size) -> Board {
   require candidate_count > 0
-  claim result.slots.size == scheme_count
-  claim every slot in result.slots {
+  claim result.slots.size == surveys.size
+  claim every scheme, slot in result.slots {
     slot.outcome is none
       and slot.trial.printed == []
-      and slot.trial.election() == election
+      and slot.trial.survey() == surveys[scheme]
       and slot.trial.candidate_count() == candidate_count
   }
 
-  trial = Trial(Frozen.of(election), candidate_count)
-  Board { slots: List.filled(scheme_count, Slot { trial }) }
+  Board { slots: surveys.map(survey => Slot { trial: Trial(survey, candidate_count) }) }
 }
 
 pub fn Board.record(edit self, scheme: Size, news: News) {
@@ -39,7 +38,7 @@ pub fn Board.record(edit self, scheme: Size, news: News) {
   // Output is added to what its own scheme has printed. It gives no verdict, and undoes no fault.
   claim if news is :printed(output) {
     @slots[scheme].trial.printed == before.printed + output
-      and @slots[scheme].trial.election() == before.election()
+      and @slots[scheme].trial.survey() == before.survey()
       and @slots[scheme].trial.candidate_count() == before.candidate_count()
       and @outcome(scheme) == old @outcome(scheme)
       and (before.fault is none or @slots[scheme].trial.fault == before.fault)
@@ -52,7 +51,7 @@ pub fn Board.record(edit self, scheme: Size, news: News) {
         verdict,
         before.printed,
         ending,
-        before.election(),
+        before.survey(),
         before.candidate_count(),
       )
       and identical(@slots[scheme].trial, before)
@@ -78,7 +77,7 @@ pub fn Board.has_fault(self, scheme: Size) -> Bool {
   require scheme < @slots.size
   spec trial = @slots[scheme].trial
   spec width = trial.candidate_count()
-  spec groups = trial.election().groups
+  spec groups = trial.survey().groups()
   claim result == not is_sound_so_far(trial.printed, width, groups)
 
   // The scheme is stopped for this, so nothing that it might still print could make it sound.

@@ -1,7 +1,9 @@
 import ./precinct_table
 
 test "schemes whose output is interleaved are judged apart" {
-  var board = Board(precinct_table.parse("size,turnout\n3,1\n"), 2, 2)
+  election = Frozen.of(precinct_table.parse("size,turnout\n3,1\n"))
+  var board =
+    Board([Survey { election, kind: :by_size }, Survey { election, kind: :by_precinct }], 2)
   clean_exit: News = :ended(RunResult { status: :exited(0), complete: true })
   board.record(1, :printed(copy "2 1\n".bytes))
   board.record(0, :printed(copy "2 1\n2 1\n".bytes))
@@ -12,5 +14,5 @@ test "schemes whose output is interleaved are judged apart" {
   expect board.outcome(0) is none and board.outcome(1) is some(:merged(_))
 
   board.record(0, clean_exit)
-  expect board.outcome(0) is some(:excluded(:broken_total(3, _)))
+  expect board.outcome(0) is some(:excluded(:broken_total(:size(3), _)))
 }

@@ -1,4 +1,4 @@
-// A scheme's answer for one precinct size, once its totals have been checked.
+// A scheme's answer for one size or precinct, once its totals have been checked.
 import ./election { Ballots }
 
 // Of `size` ballots, `rows[candidate][position]` put that candidate in that position.

@@ -7,6 +7,7 @@ import ./board { Board, News }
 import ./election { Election }
 import ./exit_log
 import ./reasons
+import ./survey { Survey }
 import ./trial { Outcome }
 
 // `time_limit` is for each scheme, from its own start.
@@ -51,8 +52,10 @@ fn watch_schemes(plan: Plan, election: Election) -> List<Outcome>
   }
 
   // Schemes are judged on the same election and race that they're asked about.
-  claim before Board.new(judged, candidate_count, _) {
-    judged == election and candidate_count == plan.candidates.size
+  claim before Board.new(surveys, candidate_count) {
+    surveys.size == plan.schemes.size
+      and surveys.all(survey => survey.election == election and survey.kind == :by_size)
+      and candidate_count == plan.candidates.size
   }
 
   claim before start(_, candidate_count) { candidate_count == plan.candidates.size }
@@ -83,7 +86,8 @@ fn watch_schemes(plan: Plan, election: Election) -> List<Outcome>
   }
 
   sizes = list_sizes(election)
-  var board = Board(election, plan.candidates.size, plan.schemes.size)
+  survey = Survey { election: Frozen.of(election), kind: :by_size }
+  var board = Board(List.filled(plan.schemes.size, survey), plan.candidates.size)
   var processes = Children<Size>.new(max_queued_bytes: sizes.size)
   var started = 0, ended = 0, jobs = plan.jobs
   while ended < plan.schemes.size {

@@ -85,7 +85,7 @@ test "a scheme that keeps printing gets no extra time, and doesn't use up anothe
 test "a scheme is stopped at its first broken total" {
   Exec.register("./a", Script { steps: [:stdout("2 1\n2 1\n"), :sleep(1h)] })
   began = Clock.monotonic()
-  expect run(["a"]) is [:excluded(:broken_total(3, _))]
+  expect run(["a"]) is [:excluded(:broken_total(:size(3), _))]
   expect Clock.monotonic() - began < 1s
 }
 

@@ -6,8 +6,8 @@ import ./output_format { counts_of, ended_rows, has_only_counts, is_well_formed,
 import ./output_format { open_line, rows_left_over, rows_of, squares_of, words_in }
 import ./tally { totals_hold }
 
-// For each size in turn there's a line for each of the `width` candidates, with a count for each
-// position, and each line and column adds up to the size. There's nothing else.
+// For each group in turn there's a line for each of the `width` candidates, with a count for each
+// position, and each line and column adds up to its size. There's nothing else.
 pub spec fn is_sound(output: [u8], width: Int, groups: [SizeGroup]) -> Bool {
   rows = rows_of(lines_in(output))
   has_only_counts(output)

@@ -1,18 +1,19 @@
-// Merges one scheme's counts a size at a time, and gives out the exposure only once it's whole.
+// Merges one scheme's counts an answer at a time, and gives out the exposure only once it's whole.
 import ./counts { Counts, adds_up }
-import ./election { Ballots, Election, SizeGroup }
+import ./election { Ballots, SizeGroup }
 import ./exposure { Exposure, is_weighted_sum }
+import ./survey { Subject, Survey }
 
-// `exposure` has the first `merged` of the election's groups, whose counts were `squares`.
+// `exposure` has the first `merged` of the survey's groups, whose counts were `squares`.
 pub type Tally {
-  pub readonly election: Frozen<Election>,
+  pub readonly survey: Survey,
   pub readonly squares: ProofOnly<List<List<List<Ballots>>>>,
   merged: Size,
   exposure: Exposure,
 }
-  claim @merged == @squares.size and totals_hold(@squares, @election.groups)
-  claim is_merge_of(@exposure.rows, @squares, @election.groups)
-  claim @exposure.total == @election.groups[..@merged].sum(group => group.size * group.weight)
+  claim @merged == @squares.size and totals_hold(@squares, @survey.groups())
+  claim is_merge_of(@exposure.rows, @squares, @survey.groups())
+  claim @exposure.total == @survey.groups()[..@merged].sum(group => group.size * group.weight)
 
 // Each square adds up, both ways, to the size of the group in the same place.
 pub spec fn totals_hold(squares: [[[Int]]], groups: [SizeGroup]) -> Bool {
@@ -20,7 +21,7 @@ pub spec fn totals_hold(squares: [[[Int]]], groups: [SizeGroup]) -> Bool {
 }
 
 // Each amount is made of the counts for that very candidate and position, each weighted by the
-// turnouts at its size.
+// turnouts of its group.
 pub spec fn is_merge_of(amounts: [List<Ballots>], squares: [[[Int]]], groups: [SizeGroup]) -> Bool {
   every candidate, row in amounts {
     every position, amount in row {
@@ -48,27 +49,27 @@ pub spec fn count_in(square: [[Int]], candidate: Int, position: Int) -> Int {
 
 pub spec fn Tally.candidate_count(self) -> Int { @exposure.rows.size }
 
-pub fn Tally.new(take election: Frozen<Election>, candidate_count: Size) -> Tally {
-  claim result.merged == 0 and result.election == old election
+pub fn Tally.new(take survey: Survey, candidate_count: Size) -> Tally {
+  claim result.merged == 0 and result.survey == old survey
   claim result.exposure.rows.size == candidate_count
 
-  Tally { election, squares: proof_only([]), merged: 0, exposure: Exposure.new(candidate_count) }
+  Tally { survey, squares: proof_only([]), merged: 0, exposure: Exposure.new(candidate_count) }
 }
 
-// Returns the size whose counts are due next, or none if they're all in.
-pub fn Tally.next_size(self) -> Ballots? {
-  claim (result is none) == (@merged == @election.groups.size)
-  claim if result is some(size) { size == @election.groups[@merged].size }
+// Returns what the counts that are due next are about, or none if they're all in.
+pub fn Tally.next_subject(self) -> Subject? {
+  claim (result is none) == (@merged == @survey.groups().size)
+  claim if result is some(subject) { subject == @survey.subject(@merged) }
 
-  @election.groups.get(@merged)?.size
+  if @survey.group(@merged) is none { none } else { @survey.subject(@merged) }
 }
 
-// Merges the counts for the next size, or fails with a BrokenTotal.
+// Merges the counts that are due next, or fails with a BrokenTotal.
 pub fn Tally.add(edit self, take rows: List<List<Ballots>>) {
-  require @next_size() is not none
+  require @next_subject() is not none
   require rows.size == @exposure.rows.size, rows.all(row => row.size == rows.size)
-  claim @election == old @election
-  claim succeeds == adds_up(old rows, @election.groups[old @merged].size)
+  claim @survey == old @survey
+  claim succeeds == adds_up(old rows, @survey.groups()[old @merged].size)
   claim if fails { identical(self, old self) }
   claim if succeeds { @squares == old @squares + [old rows] }
   claim if succeeds {
@@ -77,20 +78,20 @@ pub fn Tally.add(edit self, take rows: List<List<Ballots>>) {
         @exposure.rows,
         old @exposure.rows,
         old rows,
-        @election.groups[old @merged].weight,
+        @survey.groups()[old @merged].weight,
       )
   }
 
-  group = @election.groups[@merged]
+  group = @survey.group(@merged) else panic("an answer is due")
   @exposure.add(Counts.check(group.size, rows), group.weight)
   @squares = proof_only(@squares + [old rows])
   @merged += 1
 }
 
-// Returns none if any size is still missing.
+// Returns none if any answer is still missing.
 pub fn Tally.whole_exposure(self) -> Exposure? {
-  claim result == if @next_size() is none { some(@exposure) } else { none }
-  claim if result is some(whole) { adds_up(whole.rows, @election.expected_ballots) }
+  claim result == if @next_subject() is none { some(@exposure) } else { none }
+  claim if result is some(whole) { adds_up(whole.rows, @survey.election.expected_ballots) }
 
-  if @merged == @election.groups.size { @exposure } else { none }
+  if @next_subject() is none { @exposure } else { none }
 }

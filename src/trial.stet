@@ -2,10 +2,10 @@
 import exec { ExitStatus, RunResult }
 import ./count_reader { BadLine, CountReader }
 import ./counts { BrokenTotal, adds_up }
-import ./election { Ballots, Election }
 import ./exposure { Exposure }
 import ./output_format
 import ./soundness { is_sound, is_sound_so_far, squares_in }
+import ./survey { Kind, Subject, Survey }
 import ./tally { Tally, is_merge_of }
 
 // An excluded scheme has no exposure, so no part of it can reach the report.
@@ -13,9 +13,9 @@ pub type Outcome = merged(Exposure) | excluded(Exclusion)
 
 pub type Exclusion =
   | bad_line(BadLine)
-  | broken_total(size: Ballots, BrokenTotal)
-  | missing_counts(size: Ballots)
-  | extra_output
+  | broken_total(Subject, BrokenTotal)
+  | missing_counts(Subject)
+  | extra_output(Kind)
   | bad_exit(ExitStatus)
   | left_process_running
 
@@ -27,7 +27,7 @@ pub type Trial {
   pub readonly printed: ProofOnly<List<u8>> = proof_only([]),
 }
   claim @reader.width == @tally.candidate_count() > 0
-  claim (@fault is none) == is_sound_so_far(@printed, @reader.width, @tally.election.groups)
+  claim (@fault is none) == is_sound_so_far(@printed, @reader.width, @tally.survey.groups())
   claim if @fault is none { @reader.text == @printed and are_in_step(@reader, @tally) }
 
 // The tally has merged just the squares that have been read.
@@ -35,7 +35,7 @@ spec fn are_in_step(reader: CountReader, tally: Tally) -> Bool {
   reader.matches_text() and tally.squares == reader.squares()
 }
 
-pub spec fn Trial.election(self) -> Election { @tally.election }
+pub spec fn Trial.survey(self) -> Survey { @tally.survey }
 pub spec fn Trial.candidate_count(self) -> Int { @reader.width }
 
 // A scheme is merged exactly when it ended cleanly and its output is sound, and then its exposure
@@ -44,33 +44,33 @@ pub spec fn is_right_verdict(
   verdict: Outcome,
   output: [u8],
   ending: RunResult,
-  election: Election,
+  survey: Survey,
   candidate_count: Int,
 ) -> Bool {
   deserves_merge = ending.status == :exited(0)
     and ending.complete
-    and is_sound(output, candidate_count, election.groups)
+    and is_sound(output, candidate_count, survey.groups())
   match verdict {
     :excluded(_) => not deserves_merge
     :merged(exposure) => deserves_merge
       and exposure.rows.size == candidate_count
-      and is_merge_of(exposure.rows, squares_in(output, candidate_count), election.groups)
-      and adds_up(exposure.rows, election.expected_ballots)
-      and exposure.total == election.expected_ballots
+      and is_merge_of(exposure.rows, squares_in(output, candidate_count), survey.groups())
+      and adds_up(exposure.rows, survey.election.expected_ballots)
+      and exposure.total == survey.election.expected_ballots
   }
 }
 
-pub fn Trial.new(election: Frozen<Election>, candidate_count: Size) -> Trial {
+pub fn Trial.new(survey: Survey, candidate_count: Size) -> Trial {
   require candidate_count > 0
-  claim result.election() == election and result.candidate_count() == candidate_count
+  claim result.survey() == survey and result.candidate_count() == candidate_count
   claim result.printed == []
 
-  Trial { reader: CountReader(candidate_count), tally: Tally(election, candidate_count) }
+  Trial { reader: CountReader(candidate_count), tally: Tally(survey, candidate_count) }
 }
 
 // Takes the next piece of the scheme's output, which may end anywhere.
 pub fn Trial.receive(edit self, output: [u8]) {
-  claim @election() == old @election() and @candidate_count() == old @candidate_count()
+  claim @survey() == old @survey() and @candidate_count() == old @candidate_count()
   claim @printed == old @printed + output
 
   // Nothing that a scheme prints later makes up for a fault.
@@ -103,7 +103,7 @@ fn Trial.receive_byte(edit self, byte: u8) {
   if @fault is none {
     @fault = merge_byte(edit @reader, edit @tally, byte)
   } else {
-    proof soundness.fault_is_final(@printed, [byte], @reader.width, @tally.election.groups)
+    proof soundness.fault_is_final(@printed, [byte], @reader.width, @tally.survey.groups())
   }
 
   @printed = proof_only(@printed + [byte])
@@ -111,12 +111,12 @@ fn Trial.receive_byte(edit self, byte: u8) {
 
 fn merge_byte(edit reader: CountReader, edit tally: Tally, byte: u8) -> Exclusion? {
   proved require are_in_step(reader, tally) and reader.width == tally.candidate_count()
-  proved require is_sound_so_far(reader.text, reader.width, tally.election.groups)
+  proved require is_sound_so_far(reader.text, reader.width, tally.survey.groups())
   claim never panics except [count_reader.too_many_lines]
-  claim tally.election == old tally.election
+  claim tally.survey == old tally.survey
   claim reader.width == old reader.width == tally.candidate_count()
   claim (result is none)
-    == is_sound_so_far(old reader.text + [byte], reader.width, tally.election.groups)
+    == is_sound_so_far(old reader.text + [byte], reader.width, tally.survey.groups())
   claim if result is none {
     reader.text == old reader.text + [byte] and are_in_step(reader, tally)
   }
@@ -124,14 +124,16 @@ fn merge_byte(edit reader: CountReader, edit tally: Tally, byte: u8) -> Exclusio
   proof output_format.one_more_byte(reader.text, byte, reader.width)
   proof output_format.line_counts(output_format.open_line(reader.text))
   proof output_format.line_counts(output_format.open_line(reader.text + [byte]))
-  if not byte.is_space() and tally.next_size() is none { return :extra_output }
+  if not byte.is_space() and tally.next_subject() is none {
+    return :extra_output(tally.survey.kind)
+  }
 
   square = reader.read(byte) catch line { return :bad_line(line) }
   if take square is some(rows) {
-    size = tally.next_size() else panic("blank lines don't make a square")
+    subject = tally.next_subject() else panic("blank lines don't make a square")
 
     // allow(slow-guard): It looks once at each row of a square that was read byte by byte.
-    tally.add(rows) catch total { return :broken_total(size, total) }
+    tally.add(rows) catch total { return :broken_total(subject, total) }
   }
 
   none
@@ -139,15 +141,15 @@ fn merge_byte(edit reader: CountReader, edit tally: Tally, byte: u8) -> Exclusio
 
 // Gives the verdict, once the scheme's process has ended.
 pub fn Trial.finish(self, ending: RunResult) -> Outcome {
-  claim is_right_verdict(result, @printed, ending, @election(), @candidate_count())
+  claim is_right_verdict(result, @printed, ending, @survey(), @candidate_count())
   claim if @fault is some(fault) { result == :excluded(fault) }
 
-  proof soundness.end_settles_it(@printed, @reader.width, @tally.election.groups)
+  proof soundness.end_settles_it(@printed, @reader.width, @tally.survey.groups())
 
   // A fault in the output comes first, since the scheme is stopped for it, and how it then ends is
   // a matter of timing.
   if @fault is some(fault) {
-    proof soundness.fault_is_final(@printed, "\n", @reader.width, @tally.election.groups)
+    proof soundness.fault_is_final(@printed, "\n", @reader.width, @tally.survey.groups())
     return :excluded(fault)
   }
 
@@ -157,6 +159,6 @@ pub fn Trial.finish(self, ending: RunResult) -> Outcome {
   var ended = copy self
   ended.receive("\n")  // The last line needn't end in one.
   if ended.fault is some(fault) { return :excluded(fault) }
-  if ended.tally.next_size() is some(size) { return :excluded(:missing_counts(size)) }
-  :merged(ended.tally.whole_exposure() else panic("no size is missing"))
+  if ended.tally.next_subject() is some(subject) { return :excluded(:missing_counts(subject)) }
+  :merged(ended.tally.whole_exposure() else panic("no answer is missing"))
 }

@@ -4,8 +4,9 @@ const sound = "2 1\n1 2\n4 6\n6 4\n"
 const clean_exit = RunResult { status: :exited(0), complete: true }
 
 // The precincts have the sizes 3 and 10.
-fn outcome_of(pieces: [[u8]], ending: RunResult = clean_exit) -> Outcome {
-  var trial = Trial(Frozen.of(precinct_table.parse("size,turnout\n3,1\n10,0.5\n")), 2)
+fn outcome_of(pieces: [[u8]], ending: RunResult = clean_exit, kind: Kind = :by_size) -> Outcome {
+  election = Frozen.of(precinct_table.parse("size,turnout\n3,1\n10,0.5\n"))
+  var trial = Trial(Survey { election, kind }, 2)
   for piece in pieces { trial.receive(piece) }
   trial.finish(ending)
 }
@@ -27,17 +28,25 @@ test "a scheme that leaves a process running is excluded, since that could have 
 }
 
 test "a broken total at the last size excludes the whole scheme" {
-  expect outcome_of(["2 1\n1 2\n4 6\n4 6"]) == :excluded(:broken_total(10, :position(0, 8)))
+  expect outcome_of(["2 1\n1 2\n4 6\n4 6"]) == :excluded(:broken_total(:size(10), :position(0, 8)))
 }
 
 test "errors that would cancel out in the merged totals are still caught" {
-  expect outcome_of(["2 2\n2 2\n4 4\n4 4\n"]) == :excluded(:broken_total(3, :candidate(0, 4)))
+  expect outcome_of(["2 2\n2 2\n4 4\n4 4\n"])
+    == :excluded(:broken_total(:size(3), :candidate(0, 4)))
 }
 
 test "too little or too much output is excluded" {
-  expect outcome_of([""]) == :excluded(:missing_counts(3))
-  expect outcome_of(["2 1\n1 2\n4 6\n"]) == :excluded(:missing_counts(10))
-  expect outcome_of([sound, each("0", "done")]) == :excluded(:extra_output)
+  expect outcome_of([""]) == :excluded(:missing_counts(:size(3)))
+  expect outcome_of(["2 1\n1 2\n4 6\n"]) == :excluded(:missing_counts(:size(10)))
+  expect outcome_of([sound, each("0", "done")]) == :excluded(:extra_output(:by_size))
+}
+
+test "a by-precinct scheme's fault names the precinct" {
+  expect outcome_of(["2 1\n1 2\n4 6\n4 6"], kind: :by_precinct)
+    == :excluded(:broken_total(:precinct(3, 10), :position(0, 8)))
+  expect outcome_of([""], kind: :by_precinct) == :excluded(:missing_counts(:precinct(2, 3)))
+  expect outcome_of([sound, "0"], kind: :by_precinct) == :excluded(:extra_output(:by_precinct))
 }
 
 test "a form feed or a stray CR is refused after the last size too" {

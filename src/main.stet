@@ -1,4 +1,4 @@
-// rotation --precincts FILE --candidates NAMES --time-limit TIME SCHEME...
+// rotation --precincts FILE --candidates NAMES --time-limit TIME [OPTION]... [SCHEME]...
 //
 // Exits with 0 if every scheme was compared, 1 if the report excludes any, 2 if the options or the
 // table can't be used, and 3 if the report couldn't be written.
@@ -11,23 +11,24 @@ import ./election { Election }
 import ./precinct_table
 import ./ranking { SchemeResult }
 import ./report
-import ./runner { Plan }
+import ./runner { Plan, Scheme }
 
 // Compares how fairly ballot rotation schemes share the positions among candidates.
 data Options {
-  schemes: Schemes,       // a program that prints a scheme's counts
-  precincts: cli.File,    // a CSV table with the columns size and turnout
-  candidates: Text,       // the names, with commas between them
-  time_limit: TimeLimit,  // how long each scheme may run, such as 30s
-  jobs: Jobs?,            // how many schemes run at once (default: one for each core)
-}
+  schemes: List<cli.File>,      // a program that prints a scheme's counts for each size
+  by_precinct: List<cli.File>,  // one that prints them for every precinct
+  precincts: cli.File,          // a CSV table with the columns size and turnout
+  candidates: Text,             // the names, with commas between them
+  time_limit: TimeLimit,        // how long each scheme may run, such as 30s
+  jobs: Jobs?,                  // how many schemes run at once (default: one for each core)
+} where schemes.size + by_precinct.size > 0, "too few arguments for SCHEME...: expected at least 1"
 
-type Schemes = List<cli.File> where it.size > 0
 type TimeLimit = Duration where it > 0s, "must be more than 0s"
 type Jobs = Int where it >= 1
 
 Options is cli.Cli {
   schemes as "SCHEME",
+  by_precinct as "--by-precinct SCHEME",
   precincts as "-p --precincts FILE",
   candidates as "-c --candidates NAMES",
   time_limit as "-t --time-limit TIME",
@@ -61,7 +62,8 @@ fn parse_candidates(list: Str) -> List<Text> {
 // Returns the exit code.
 fn compare_schemes(options: Options) -> u8 {
   plan = Plan {
-    schemes: options.schemes.map(scheme => copy scheme.text()),
+    schemes: options.schemes.map(file => Scheme { path: file.text(), kind: :by_size })
+      + options.by_precinct.map(file => Scheme { path: file.text(), kind: :by_precinct }),
     candidates: parse_candidates(options.candidates),
     time_limit: options.time_limit,
     jobs: options.jobs else cores.count(),
@@ -70,7 +72,7 @@ fn compare_schemes(options: Options) -> u8 {
   election = read_election(options.precincts)
   var results = List<SchemeResult>()
   for scheme, outcome in take runner.run_schemes(plan, election) {
-    results.push(SchemeResult { name: plan.schemes[scheme], outcome })
+    results.push(SchemeResult { name: plan.schemes[scheme].name(), outcome })
   }
 
   io.write_stdout(report.render(election, plan.candidates, results)) catch e {

@@ -109,6 +109,109 @@ test "a report that can't be written exits with 3" with scenarios {
   })
 }
 
+// ## Schemes that are asked about every precinct
+
+// Three candidates' counts, if each line of the input gets one order, and the next name leads it.
+fn taking_turns(sizes: [Int]) -> Script {
+  var output = ""
+  for turn, size in sizes {
+    for candidate in 0..3 {
+      row = [0, 1, 2].map(position => if (turn + position) % 3 == candidate { size } else { 0 })
+      output.add("{row[0]} {row[1]} {row[2]}\n")
+    }
+  }
+
+  printing(output)
+}
+
+test "one file may be run both ways, and both are in one ranking" with scenarios {
+  with_tool(() => {
+    write_file("p.csv", "size,turnout\n1000,60%\n400,50%\n1000,45%\n200,0.75\n")
+    Exec.register_once("/bin/sh", taking_turns([200, 400, 1000]))
+    Exec.register_once("/bin/sh", taking_turns([1000, 400, 1000, 200]))
+    ran = run_command("-p p.csv -c Ann,Bo,Cy -t 5s /bin/sh --by-precinct /bin/sh")
+    expect ran.exit_code == 0
+    expect Exec.stdin_of(0) == "200\n400\n1000\n"
+    expect Exec.stdin_of(1) == "1000\n400\n1000\n200\n"
+    expect ran.stdout == """
+      3 candidates, 4 precincts, 1,400 ballots expected
+
+      Spread in first position, fairest scheme first
+      Scheme                 Best-placed  Worst-placed  Spread  Of ballots  Widest at any position
+      /bin/sh (by precinct)  Ann          Bo               550      39.29%                     550
+      /bin/sh                Cy           Ann              900      64.29%                     900
+
+      Exposure under /bin/sh (by precinct)
+      Position      1      2      3  Total
+      Ann         750    450    200  1,400
+      Bo          200    750    450  1,400
+      Cy          450    200    750  1,400
+      Total     1,400  1,400  1,400
+      Spread      550    550    550
+
+      Exposure under /bin/sh
+      Position      1      2      3  Total
+      Ann         150  1,050    200  1,400
+      Bo          200    150  1,050  1,400
+      Cy        1,050    200    150  1,400
+      Total     1,400  1,400  1,400
+      Spread      900    900    900
+
+      """
+  })
+}
+
+test "a precinct with no turnout is checked too, and is named by its row's line" with scenarios {
+  with_tool(() => {
+    write_file(
+      "p.csv",
+      """
+        precinct,size,turnout
+        "Mill
+        Road",10,0.5
+        ,,
+        "Old
+        Town",10,0
+        Dockside,6,0.5
+
+        """,
+    )
+    Exec.register("/bin/sh", printing("5 5\n5 5\n5 5\n5 4\n3 3\n3 3\n"))
+    Exec.register("/bin/false", Script { code: 1 })
+    ran = run_command("-p p.csv -c Ann,Bo -t 5s --by-precinct /bin/sh --by-precinct /bin/false")
+    expect ran.exit_code == 1
+    expect ran.stdout == """
+      2 candidates, 3 precincts, 8 ballots expected
+
+      No scheme is left to compare.
+
+      Excluded
+      /bin/false (by precinct)  it exited with code 1
+      /bin/sh (by precinct)     for the precinct on line 5 (size 10), the counts for Bo add up to 9
+
+      """
+  })
+}
+
+test "too much output is worded for each kind" with scenarios {
+  with_tool(() => {
+    write_file("p.csv", "size,turnout\n4,0.5\n")
+    Exec.register("/bin/sh", printing("2 2\n2 2\n2 2\n"))
+    ran = run_command("-p p.csv -c Ann,Bo -t 5s /bin/sh --by-precinct /bin/sh")
+    expect ran.exit_code == 1
+    expect ran.stdout == """
+      2 candidates, 1 precinct, 2 ballots expected
+
+      No scheme is left to compare.
+
+      Excluded
+      /bin/sh                it printed more after the counts for the last size
+      /bin/sh (by precinct)  it printed more after the counts for the last precinct
+
+      """
+  })
+}
+
 // ## A plain model, which lays out every ballot of every precinct
 type Small = Int where 0 <= it <= 9
 type Percent = Int where 0 <= it <= 100

@@ -7,11 +7,22 @@ import ./board { Board, News }
 import ./election { Election }
 import ./exit_log
 import ./reasons
-import ./survey { Survey }
+import ./scheme_input { input_for, list_precincts, list_sizes }
+import ./survey { Kind, Survey }
 import ./trial { Outcome }
 
+pub data Scheme { path: Text, kind: Kind }
+
+// What the report and the log call it.
+pub fn Scheme.name(self) -> Text {
+  match @kind {
+    :by_size => @path
+    :by_precinct => "{@path} (by precinct)"
+  }
+}
+
 // `time_limit` is for each scheme, from its own start.
-pub data Plan { schemes: List<Text>, candidates: List<Text>, time_limit: Duration, jobs: Int }
+pub data Plan { schemes: List<Scheme>, candidates: List<Text>, time_limit: Duration, jobs: Int }
   where jobs >= 1
 
 // A scheme may be a script, so everything that it starts has to end with it. The second is for
@@ -35,9 +46,11 @@ fn watch_schemes(plan: Plan, election: Election) -> List<Outcome>
     uses programs, exec.any_program, tasks, Clock.monotonic, exit_log.Entries {
   claim result.size == plan.schemes.size
 
-  // Every scheme gets the whole time limit, and is asked about the election's sizes in their order.
+  // Every scheme gets the whole time limit, and the input for its own kind.
   claim before Children<Size>.add(_, _, _, timeout, _) { timeout == plan.time_limit }
-  claim before Children<Size>.send(_, _, input) { input == lines_of_sizes(election) }
+  claim before Children<Size>.send(_, scheme, input) {
+    scheme < plan.schemes.size and input == input_for(election, plan.schemes[scheme].kind)
+  }
 
   // Nothing else cuts a scheme's time short, or holds up its output.
   claim never uses Children.set_time_limit
@@ -54,15 +67,17 @@ fn watch_schemes(plan: Plan, election: Election) -> List<Outcome>
   // Schemes are judged on the same election and race that they're asked about.
   claim before Board.new(surveys, candidate_count) {
     surveys.size == plan.schemes.size
-      and surveys.all(survey => survey.election == election and survey.kind == :by_size)
       and candidate_count == plan.candidates.size
+      and every scheme, survey in surveys {
+        survey.election == election and survey.kind == plan.schemes[scheme].kind
+      }
   }
 
   claim before start(_, candidate_count) { candidate_count == plan.candidates.size }
 
   // A process is filed under the number of the scheme that it was started for.
   claim before Children<Size>.add(_, scheme, _, _, _) {
-    last start(name, _) returned _ and name == plan.schemes[scheme]
+    last start(path, _) returned _ and path == plan.schemes[scheme].path
   }
 
   // What's returned for a scheme is the board's verdict on it.
@@ -85,10 +100,15 @@ fn watch_schemes(plan: Plan, election: Election) -> List<Outcome>
     Board.record(_, scheme, :ended(ending)) called
   }
 
+  // Both inputs are made before any scheme's clock starts.
   sizes = list_sizes(election)
-  survey = Survey { election: Frozen.of(election), kind: :by_size }
-  var board = Board(List.filled(plan.schemes.size, survey), plan.candidates.size)
-  var processes = Children<Size>.new(max_queued_bytes: sizes.size)
+  needs_precincts = plan.schemes.any(scheme => scheme.kind is :by_precinct)
+  precincts: Text = if needs_precincts { list_precincts(election) } else { "" }
+
+  frozen = Frozen.of(election)
+  surveys = plan.schemes.map(scheme => Survey { election: frozen, kind: scheme.kind })
+  var board = Board(surveys, plan.candidates.size)
+  var processes = Children<Size>.new(max_queued_bytes: max(sizes.size, precincts.size))
   var started = 0, ended = 0, jobs = plan.jobs
   while ended < plan.schemes.size {
     // This comes before the start, since it wouldn't look at the running schemes if a start that
@@ -97,13 +117,18 @@ fn watch_schemes(plan: Plan, election: Election) -> List<Outcome>
     tasks.limit_waits(if has_room { pause_before_start } else { forever }, () => processes.wait())
 
     if has_room {
-      child = start(plan.schemes[started], plan.candidates.size)
+      child = start(plan.schemes[started].path, plan.candidates.size)
 
       // If the other schemes have used up the open files or processes, this one waits for a turn.
       if child is :failed(:too_many | :busy) and started > ended {
         jobs = started - ended
       } else {
-        supervise(edit processes, started, child, plan.time_limit, sizes)
+        input = match plan.schemes[started].kind {
+          :by_size => sizes
+          :by_precinct => precincts
+        }
+
+        supervise(edit processes, started, child, plan.time_limit, input)
         started += 1
       }
     }
@@ -134,40 +159,30 @@ spec fn is_news_of(event: children.Event<Size>?, scheme: Size, news: News) -> Bo
   }
 }
 
-spec fn lines_of_sizes(election: Election) -> [u8] {
-  election.groups.flat_map(group => signed_decimal(group.size) + ['\n'])
-}
-
-fn list_sizes(election: Election) -> Text {
-  claim result.bytes == lines_of_sizes(election)
-
-  election.groups.map(group => "{group.size}\n").join("")
-}
-
 fn outcome_of(board: Board, scheme: Size) -> Outcome {
   board.outcome(scheme) else panic("the scheme has ended")
 }
 
-fn start(name: Str, candidate_count: Size) -> exec.StartResult {
+fn start(path: Str, candidate_count: Size) -> exec.StartResult {
   // A scheme is a file, so a bare name mustn't be looked up in PATH.
-  program: Text = if name.contains("/") { name } else { "./{name}" }
+  program: Text = if path.contains("/") { path } else { "./{path}" }
   options = exec.Start { input: :pipe, output: :pipe, error: :pipe, group: process_tree }
   exec.start(exec.any_program(program, ["{candidate_count}"]), options)
 }
 
-// Starts the scheme's clock and sends it the sizes. One that couldn't be started gets an `exited`
+// Starts the scheme's clock and sends it its input. One that couldn't be started gets an `exited`
 // event like any other.
 fn supervise(
   edit processes: Children<Size>,
   scheme: Size,
   take child: exec.StartResult,
   time_limit: Duration,
-  sizes: Str,
+  input: Str,
 ) {
   if not processes.add(scheme, child, timeout: time_limit) { panic("each scheme is added once") }
 
   // If its input has closed already, the scheme is judged by its output and its exit as usual.
-  if processes.send(scheme, sizes) is :full { panic("nothing else is queued") }
+  if processes.send(scheme, input) is :full { panic("nothing else is queued") }
   processes.close(scheme)
 }
 
@@ -178,5 +193,5 @@ fn log_entry(plan: Plan, scheme: Size, ending: RunResult, outcome: Outcome) -> e
     none
   }
 
-  exit_log.Entry { scheme: plan.schemes[scheme], ending, exclusion }
+  exit_log.Entry { scheme: plan.schemes[scheme].name(), ending, exclusion }
 }

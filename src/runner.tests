@@ -7,7 +7,11 @@ with Exec, Scripts = FakeExec.new(), Net = FakeStreams.new(), Log = FakeLog.new(
 
 const sound = "2 1\n1 2\n4 6\n6 4\n"
 
-fn run(schemes: List<Text>, jobs: Int = 8) -> List<Outcome> {
+fn ordinary(paths: [Text]) -> List<Scheme> { paths.map(path => Scheme { path, kind: :by_size }) }
+
+fn run(paths: List<Text>, jobs: Int = 8) -> List<Outcome> { run_mixed(ordinary(paths), jobs) }
+
+fn run_mixed(schemes: List<Scheme>, jobs: Int) -> List<Outcome> {
   plan = Plan { schemes, candidates: ["Ann", "Bo"], time_limit: 10s, jobs }
   run_schemes(plan, precinct_table.parse("size,turnout\n10,0.5\n3,1\n10,0\n"))
 }
@@ -21,6 +25,21 @@ test "a scheme is started once, with the number of candidates, and is sent each 
   expect run(["a"]) is [:merged(_)]
   expect Exec.calls == [["./a", "2"]]
   expect Exec.stdin_of(0) == "3\n10\n"
+}
+
+test "both kinds share the jobs and the time limit, and each gets its own input" {
+  Exec.register("./a", sound_after(9s))
+  Exec.register("./b", Script { steps: [:read_to_end, :sleep(1h)] })
+  began = Clock.monotonic()
+  schemes: List<Scheme> = [Scheme { path: "b", kind: :by_precinct }] + ordinary(["a"])
+  expect run_mixed(schemes, jobs: 1) is [:excluded(:bad_exit(:timed_out)), :merged(_)]
+  expect 19s <= Clock.monotonic() - began < 20s
+  expect Exec.calls == [["./b", "2"], ["./a", "2"]]
+  expect Exec.stdin_of(0) == "10\n3\n10\n" and Exec.stdin_of(1) == "3\n10\n"
+  expect Log.lines[..2] == [
+    `info: scheme ended scheme="b (by precinct)" status="it timed out"`,
+    `warn: scheme excluded scheme="b (by precinct)" reason="it timed out"`,
+  ]
 }
 
 test "schemes run at once, and their outcomes keep the plan's order" {
@@ -104,7 +123,8 @@ test "each exit is logged, with the scheme's own errors and any total that faile
 fn run_crowd(first: Script, others: Size, time_limit: Duration) -> Outcome {
   Exec.register("./first", first)
   Exec.register("./other", Script { steps: [:stdout(sound)], runnable: each(true, false) })
-  schemes: List<Text> = ["first"] + List.filled(others, "other")
+  paths: List<Text> = ["first"] + List.filled(others, "other")
+  schemes = ordinary(paths)
   plan = Plan { schemes, candidates: ["Ann", "Bo"], time_limit, jobs: schemes.size }
   run_schemes(plan, precinct_table.parse("size,turnout\n10,0.5\n3,1\n"))[0]
 }

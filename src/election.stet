@@ -10,8 +10,9 @@ pub type Ballots = Int where it >= 0
 // The share of a precinct's ballots that are expected to be cast, in millionths.
 pub type Turnout = Int where 0 <= it <= one
 
-// `line` is the table's line on which the precinct's row begins.
-pub data Precinct { size: Ballots, turnout: Turnout, line: Size }
+// `line` is the table's line on which the precinct's row begins, and `cells` are those that are
+// sent to a by-precinct scheme.
+pub data Precinct { size: Ballots, turnout: Turnout, line: Size, cells: List<List<u8>> = [] }
 
 // Precincts of one size that share a scheme's counts. `weight` is the sum of their turnouts, so
 // it's what one ballot in those counts is worth, in millionths of a ballot cast.

@@ -15,12 +15,13 @@ import ./runner { Plan, Scheme }
 
 // Compares how fairly ballot rotation schemes share the positions among candidates.
 data Options {
-  schemes: List<cli.File>,      // a program that prints a scheme's counts for each size
+  schemes: List<cli.File>,  // a program that prints a scheme's counts for each size
   by_precinct: List<cli.File>,  // one that prints them for every precinct
-  precincts: cli.File,          // a CSV table with the columns size and turnout
-  candidates: Text,             // the names, with commas between them
-  time_limit: TimeLimit,        // how long each scheme may run, such as 30s
-  jobs: Jobs?,                  // how many schemes run at once (default: one for each core)
+  precincts: cli.File,  // a CSV table with the columns size and turnout
+  send: Text?,  // columns to add to a by-precinct scheme's input, with commas between them
+  candidates: Text,  // the names, with commas between them
+  time_limit: TimeLimit,  // how long each scheme may run, such as 30s
+  jobs: Jobs?,  // how many schemes run at once (default: one for each core)
 } where schemes.size + by_precinct.size > 0, "too few arguments for SCHEME...: expected at least 1"
 
 type TimeLimit = Duration where it > 0s, "must be more than 0s"
@@ -30,6 +31,7 @@ Options is cli.Cli {
   schemes as "SCHEME",
   by_precinct as "--by-precinct SCHEME",
   precincts as "-p --precincts FILE",
+  send as "--send COLUMNS",
   candidates as "-c --candidates NAMES",
   time_limit as "-t --time-limit TIME",
   jobs as "-j --jobs N"
@@ -37,11 +39,18 @@ Options is cli.Cli {
 
 type BadInput { message: Text }
 
-fn read_election(file: cli.File) -> Election {
-  text = io.reader(file.path()).read_all() catch e { fail BadInput { message: "{e.unquoted()}" } }
-  precinct_table.parse(text.utf8_lossy()) catch problem {
+fn read_election(file: cli.File, sent: [Text]) -> Election {
+  bytes = io.reader(file.path()).read_all() catch e { fail BadInput { message: "{e.unquoted()}" } }
+
+  // Replacing the bytes that aren't UTF-8 could give two districts the same name.
+  precinct_table.parse(system.decode_file_name(bytes), sent) catch problem {
     fail BadInput { message: "{file.text()}: {problem.message()}" }
   }
+}
+
+fn sent_columns(list: Text?) -> List<Text> {
+  names = list else return []
+  names.split(',').map(name => copy name.trim())
 }
 
 fn parse_candidates(list: Str) -> List<Text> {
@@ -69,7 +78,8 @@ fn compare_schemes(options: Options) -> u8 {
     jobs: options.jobs else cores.count(),
   }
 
-  election = read_election(options.precincts)
+  sent = sent_columns(options.send)
+  election = read_election(options.precincts, sent)
   var results = List<SchemeResult>()
   for scheme, outcome in take runner.run_schemes(plan, election) {
     results.push(SchemeResult { name: plan.schemes[scheme].name(), outcome })

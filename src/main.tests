@@ -67,6 +67,7 @@ test "input that can't be used is refused before any scheme starts" with scenari
     write_file("ragged.csv", "size,turnout\n1,200,0.5\n")
     write_file("empty.csv", "size,turnout\n")
     write_file("huge.csv", "size,turnout\n10000000000000,1\n")
+    write_file("split.csv", "size,turnout,ward\n4,0.5,A\n6,0.5,\"Old\nTown\"\n")
     cases = [
       ("-p nowhere.csv -c Ann,Bo -t 1s a", "nowhere.csv: no such file or folder"),
       ("-p bad.csv -c Ann,Bo -t 1s a", "bad.csv: line 3: the size must be"),
@@ -81,6 +82,12 @@ test "input that can't be used is refused before any scheme starts" with scenari
       ("-p precincts.csv -c Ann,Bo a", "--time-limit"),
       ("{race} -j 0 a", "-j"),
       (race, "SCHEME"),
+      ("{race} --send name", "SCHEME"),
+      ("{race} --send name,turnout --by-precinct a", "the turnout can't be sent"),
+      ("{race} --send name, --by-precinct a", "a name in --send is blank"),
+      ("{race} --send= --by-precinct a", "a name in --send is blank"),
+      ("{race} --send ward a", "no column \"ward\""),
+      ("-p split.csv -c Ann,Bo -t 1s --send ward --by-precinct a", "split.csv: line 3: "),
     ]
 
     for (arguments, message) in cases {
@@ -95,7 +102,9 @@ test "input that can't be used is refused before any scheme starts" with scenari
 test "an option that's given twice is refused, and neither value is dropped" with scenarios {
   with_tool(() => {
     write_file("north.csv", "size,turnout\n7,1\n")
-    ran = run_command("{each("-p north.csv", "-c Cy", "-t 1s", "-j 1 -j 2")} {race} a")
+    ran = run_command(
+      "{each("-p north.csv", "-c Cy", "-t 1s", "-j 1 -j 2", "--send name --send size")} {race} a"
+    )
     expect ran.exit_code == 2 and ran.stdout == "" and ran.stderr.contains("was given twice")
   })
 }
@@ -209,6 +218,19 @@ test "too much output is worded for each kind" with scenarios {
       /bin/sh (by precinct)  it printed more after the counts for the last precinct
 
       """
+  })
+}
+
+test "only by-precinct schemes are sent other columns, and no turnout changes any input" (
+  turnouts: [Percent; 3],
+) with scenarios {
+  with_tool(() => {
+    rows = ["Mill,+10,{turnouts[0]}%, N ", "Dock,3,{turnouts[1]}%,", "Park,10,{turnouts[2]}%,S"]
+    write_file("precincts.csv", "name,size,turnout,Ward\n{rows.join("\n")}")
+    Exec.register("./a", printing(""))
+    _ = run_command("{race} --send 'ward, NAME' --by-precinct a a")
+    expect Exec.stdin_of(0) == "3\n10\n"
+    expect Exec.stdin_of(1) == "10\tN\tMill\n3\t\tDock\n10\tS\tPark\n"
   })
 }
 

@@ -1,5 +1,6 @@
 // Reads the analyst's table of precincts, which is CSV with the columns `size` and `turnout`.
 import csv
+import system
 import ./election { Ballots, Election, Precinct, Turnout }
 
 pub type Problem =
@@ -7,6 +8,10 @@ pub type Problem =
   | no_column(Text)
   | bad_size(line: Size)
   | bad_turnout(line: Size)
+  | blank_sent_name
+  | turnout_sent
+  | ambiguous_sent_name(Text)
+  | bad_sent_cell(line: Size)
   | no_precincts
   | too_many_ballots
 
@@ -17,24 +22,30 @@ pub fn Problem.message(self) -> Text {
     :bad_size(line) => "line {line}: the size must be a whole number, 0 or more"
     :bad_turnout(line) => "line {line}: the turnout must be from 0 to 1, with up to 6 decimals, "
       + "or from 0% to 100%, with up to 4"
+    :blank_sent_name => "a name in --send is blank"
+    :turnout_sent => "the turnout can't be sent, since a scheme that's fitted to the forecast "
+      + "would look fairer than it is"
+    :ambiguous_sent_name(name) => "the first line names more than one column \"{name}\""
+    :bad_sent_cell(line) => "line {line}: a cell that's sent can't hold a tab, CR or newline"
     :no_precincts => "there are no precincts"
     :too_many_ballots => "the expected ballots add up to more than nine trillion"
   }
 }
 
-pub fn parse(text: Str) -> Election {
-  precincts = read_precincts(text) catch csv.ParseError(cause) { fail Problem.not_csv(cause) }
+// `sent` names the columns whose cells are kept. Bytes that aren't UTF-8 have to be escaped in
+// `text` as `system.decode_file_name` does it, and the cells get them back.
+pub fn parse(text: Str, sent: [Text] = []) -> Election {
+  precincts = read_precincts(text, sent) catch csv.ParseError(cause) { fail Problem.not_csv(cause) }
   if precincts.is_empty() { fail Problem.no_precincts }
   Election.of(precincts) else fail Problem.too_many_ballots
 }
 
-fn read_precincts(text: Str) -> List<Precinct> {
+fn read_precincts(text: Str, sent: [Text]) -> List<Precinct> {
   // `named_reader` would refuse a repeated name even among the columns that aren't used.
   var reader = csv.reader(text, ',')
   if not reader.next() { fail Problem.no_column("size") }
-  names: List<Text> = reader.row.map(name => name.trim().lower_ascii())
-  size_column = find_column(names, "size", reader.line)
-  turnout_column = find_column(names, "turnout", reader.line)
+  names = reader.row.map(name => column_key(name))
+  columns = Columns.find(names, sent, reader.line)
 
   var precincts = List<Precinct>()
   while reader.next() {
@@ -44,13 +55,42 @@ fn read_precincts(text: Str) -> List<Precinct> {
 
     // A spreadsheet saves a blank row as a line of commas.
     if reader.row.all(cell => cell.is_blank()) { continue }
-    size = parse_size(reader.row[size_column].trim()) else fail Problem.bad_size(reader.line)
-    turnout =
-      parse_turnout(reader.row[turnout_column].trim()) else fail Problem.bad_turnout(reader.line)
-    precincts.push(Precinct { size, turnout, line: reader.line })
+    precincts.push(columns.read(reader.row, reader.line))
   }
 
   precincts
+}
+
+fn column_key(name: Str) -> Text { name.trim().lower_ascii() }
+
+// The places in a row of the cells that are used.
+type Columns { size: Size, turnout: Size, sent: List<Size> }
+
+fn Columns.find(names: [Text], sent: [Text], line: Size) -> Columns {
+  size = find_column(names, "size", line)
+  turnout = find_column(names, "turnout", line)
+  var places = List<Size>()
+  for name in sent { places.push(find_sent_column(names, name)) }
+  Columns { size, turnout, sent: places }
+}
+
+fn Columns.read(self, row: [Text], line: Size) -> Precinct {
+  size = parse_size(row[@size].trim()) else fail Problem.bad_size(line)
+  turnout = parse_turnout(row[@turnout].trim()) else fail Problem.bad_turnout(line)
+  cells = @sent.map(place => system.raw_name_bytes(row[place].trim()))
+  if cells.any(cell => cell.any(byte => byte is '\t' | '\r' | '\n')) {
+    fail Problem.bad_sent_cell(line)
+  }
+
+  Precinct { size, turnout, line, cells }
+}
+
+fn find_sent_column(names: [Text], typed: Str) -> Size {
+  wanted = column_key(typed)
+  if wanted.is_blank() { fail Problem.blank_sent_name }
+  if wanted == "turnout" { fail Problem.turnout_sent }
+  if names.count(name => name == wanted) > 1 { fail Problem.ambiguous_sent_name(typed) }
+  names.find_where(name => name == wanted) else fail Problem.no_column(typed)
 }
 
 fn find_column(names: [Text], wanted: Str, line: Size) -> Size {

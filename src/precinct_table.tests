@@ -110,3 +110,27 @@ test "a damaged table is read or refused, and never panics" (position: u16, new_
   if new_byte is some(byte) { table[index] = byte } else { table.truncate(index) }
   _ = parse(table.utf8_lossy()) catch _ {}
 }
+
+fn cells_of(table: Str, sent: [Text]) -> List<List<Text>> {
+  parse(table, sent).precincts.map(precinct => precinct.cells.map(cell => cell.utf8_lossy()))
+}
+
+test "sent cells are trimmed, and are in the order that was asked for" {
+  table = "Name,size, WARD ,turnout\n\"\t Mill, East\r\n\",007, A ,1\nDock,4,,0\n"
+  expect cells_of(table, ["ward", "NAME", "size", "Ward"])
+    == [["A", "Mill, East", "007", "A"], ["", "Dock", "4", ""]]
+}
+
+test "a column that can't be sent is refused" {
+  table = "size,turnout,,notes,Notes\n1,1,a,b,c\n"
+  expect parse(table, ["size", each("", " ")]) fails :blank_sent_name
+  expect parse(table, ["size", each("turnout", " TurnOut ")]) fails :turnout_sent
+  expect parse(table, ["Ward"]) fails :no_column("Ward")
+  expect parse(table, ["notes"]) fails :ambiguous_sent_name("notes")
+}
+
+test "a cell that would split a line of the input is refused, but only if it's sent" {
+  table = "size,turnout,ward,name\n1,1,A,a\n2,0,B,\"Old{each("\t", "\r", "\n", "\r\n")}Town\"\n"
+  expect parse(table, ["ward", "name"]) fails :bad_sent_cell(3)
+  expect cells_of(table, ["ward"]) == [["A"], ["B"]]
+}

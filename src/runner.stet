@@ -103,7 +103,7 @@ fn watch_schemes(plan: Plan, election: Election) -> List<Outcome>
   // Both inputs are made before any scheme's clock starts.
   sizes = list_sizes(election)
   needs_precincts = plan.schemes.any(scheme => scheme.kind is :by_precinct)
-  precincts: Text = if needs_precincts { list_precincts(election) } else { "" }
+  precincts: List<u8> = if needs_precincts { list_precincts(election) } else { [] }
 
   frozen = Frozen.of(election)
   surveys = plan.schemes.map(scheme => Survey { election: frozen, kind: scheme.kind })
@@ -177,7 +177,7 @@ fn supervise(
   scheme: Size,
   take child: exec.StartResult,
   time_limit: Duration,
-  input: Str,
+  input: [u8],
 ) {
   if not processes.add(scheme, child, timeout: time_limit) { panic("each scheme is added once") }
 

@@ -112,6 +112,12 @@ expect_line out '^roomy +Ann +Bo +1.0 '
 expect_line out '^overdue +it timed out$'
 [ "$(grep -c 'scheme ended' err)" = 102 ]
 
+# Cells reach a scheme byte for byte, so two names that aren't UTF-8 stay different.
+printf 'size,turnout,ward\n3,1,\304\n10,1,\326\n' > latin.csv
+scheme saves-input "cat > input; $counts"
+expect_exit 0 "$PROGRAM" -p latin.csv -c Ann,Bo -t 60s --send ward --by-precinct saves-input
+printf '3\t\304\n10\t\326\n' | cmp - input
+
 # Stopping the simulator stops its schemes, and prints no partial report.
 rm hung.pid
 "$PROGRAM" $race -t 60s yes hangs > out 2> err &

@@ -11,7 +11,7 @@ test "schemes whose output is interleaved are judged apart" {
 
   board.record(1, :printed(copy "1 2\n".bytes))
   board.record(1, clean_exit)
-  expect board.outcome(0) is none and board.outcome(1) is some(:merged(_))
+  expect board.outcome(0) is none and board.outcome(1) is some(:merged(_, _))
 
   board.record(0, clean_exit)
   expect board.outcome(0) is some(:excluded(:broken_total(:size(3), _)))

@@ -22,10 +22,14 @@ data Options {
   candidates: Text,  // the names, with commas between them
   time_limit: TimeLimit,  // how long each scheme may run, such as 30s
   jobs: Jobs?,  // how many schemes run at once (default: one for each core)
+  detail: Flag,  // show each precinct's exposures in first position
 } where schemes.size + by_precinct.size > 0, "too few arguments for SCHEME...: expected at least 1"
 
 type TimeLimit = Duration where it > 0s, "must be more than 0s"
 type Jobs = Int where it >= 1
+
+// `reject_repeats` lets a Bool be given twice, so this has an item for each use.
+type Flag = List<Bool> where it.size <= 1, "was given twice"
 
 Options is cli.Cli {
   schemes as "SCHEME",
@@ -76,6 +80,7 @@ fn compare_schemes(options: Options) -> u8 {
     candidates: parse_candidates(options.candidates),
     time_limit: options.time_limit,
     jobs: options.jobs else cores.count(),
+    keeps_detail: not options.detail.is_empty(),
   }
 
   sent = sent_columns(options.send)
@@ -85,7 +90,7 @@ fn compare_schemes(options: Options) -> u8 {
     results.push(SchemeResult { name: plan.schemes[scheme].name(), outcome })
   }
 
-  io.write_stdout(report.render(election, plan.candidates, results)) catch e {
+  io.write_stdout(report.render(election, plan.candidates, results, sent)) catch e {
     return io.report(3, "rotation: the report is incomplete: {e}")
   }
 

@@ -1,6 +1,7 @@
 // Puts the schemes in the order that the report lists them.
 part proofs/ranking
 
+import ./detail { Detail }
 import ./exposure { Exposure }
 import ./spread { Spread }
 import ./trial { Exclusion, Outcome }
@@ -11,6 +12,7 @@ pub data SchemeResult { name: Text, outcome: Outcome }
 pub type Compared {
   pub readonly name: Text,
   pub readonly exposure: Exposure,
+  pub readonly detail: Detail?,
   pub readonly spreads: List<Spread>,
   pub readonly widest_gap: Int,
 }
@@ -34,7 +36,7 @@ pub fn Ranking.of(results: [SchemeResult]) -> Ranking {
     invariant is_permutation(listed(compared, excluded), results[..at])
 
     match scheme.outcome {
-      :merged(exposure) => compared.push(Compared.of(scheme.name, exposure))
+      :merged(exposure, detail) => compared.push(Compared.of(scheme.name, exposure, detail))
       :excluded(reason) => excluded.push(Excluded { name: scheme.name, reason })
     }
   }
@@ -57,8 +59,9 @@ pub proof fn order_is_irrelevant(results: [SchemeResult], shuffled: [SchemeResul
 }
 
 spec fn listed(compared: [Compared], excluded: [Excluded]) -> [SchemeResult] {
-  compared.map(scheme => SchemeResult { name: scheme.name, outcome: :merged(scheme.exposure) })
-    + excluded.map(scheme => SchemeResult { name: scheme.name, outcome: :excluded(scheme.reason) })
+  compared.map(scheme => {
+    SchemeResult { name: scheme.name, outcome: :merged(scheme.exposure, scheme.detail) }
+  }) + excluded.map(scheme => SchemeResult { name: scheme.name, outcome: :excluded(scheme.reason) })
 }
 
 // The smaller spread in first position wins, then the smaller widest spread, and then the name.
@@ -68,11 +71,12 @@ spec fn ranks_above(a: Compared, b: Compared) -> Bool {
   a.name < b.name
 }
 
-fn Compared.of(name: Str, exposure: Exposure) -> Compared {
+fn Compared.of(name: Str, exposure: Exposure, detail: Detail?) -> Compared {
   require not exposure.rows.is_empty()
   claim result.name == name and identical(result.exposure, exposure)
+  claim identical(result.detail, detail)
 
   spreads = List.filled_by(exposure.rows.size, position => Spread.at(exposure, position))
   widest_gap = spreads.map(spread => spread.gap).max() else panic("there's a first position")
-  Compared { name, exposure, spreads, widest_gap }
+  Compared { name, exposure, detail, spreads, widest_gap }
 }

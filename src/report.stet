@@ -1,18 +1,30 @@
-// Lays out the comparison of the schemes, the excluded ones, and each scheme's exposures.
+// Lays out the comparison of the schemes, the excluded ones, and each scheme's exposures and
+// detail.
 import printf
 import unicode { Align }
+import ./detail { Detail }
 import ./election { Election, decimal_places, one }
 import ./ranking { Compared, Excluded, Ranking, SchemeResult }
 import ./reasons
 
-pub fn render(election: Election, candidates: [Text], results: [SchemeResult]) -> Text {
+// `sent` has the headings of the precincts' cells.
+pub fn render(
+  election: Election,
+  candidates: [Text],
+  results: [SchemeResult],
+  sent: [Text] = [],
+) -> Text {
   require not candidates.is_empty()
 
   Ranking { compared, excluded } = Ranking.of(results)
-  layout = Layout { candidates, places: places_needed(election, compared) }
+  layout = Layout { candidates, sent, places: places_needed(election, compared) }
   var sections: List<Text> = [layout.summary(election), layout.comparison(compared)]
   if not excluded.is_empty() { sections.push(layout.exclusions(excluded)) }
-  for scheme in compared { sections.push(layout.exposures(scheme)) }
+  for scheme in compared {
+    sections.push(layout.exposures(scheme))
+    if scheme.detail is some(detail) { sections.push(layout.detail(scheme.name, detail)) }
+  }
+
   sections.join("\n")
 }
 
@@ -22,6 +34,11 @@ fn places_needed(election: Election, compared: [Compared]) -> Int {
   var divisor = one.gcd(election.expected_ballots)
   for scheme in compared {
     for row in scheme.exposure.rows {
+      for amount in row { divisor = divisor.gcd(amount) }
+    }
+
+    detail = scheme.detail else continue
+    for row in detail.exposures() {
       for amount in row { divisor = divisor.gcd(amount) }
     }
   }
@@ -34,7 +51,7 @@ fn places_needed(election: Election, compared: [Compared]) -> Int {
 // Returns what the last digit is worth, in millionths, in a number with this many decimal places.
 fn last_digit_value(places: Int) -> Int { 10.pow(decimal_places - places) }
 
-type Layout { candidates: [Text], places: Int }
+type Layout { candidates: [Text], sent: [Text], places: Int }
 
 fn Layout.summary(self, election: Election) -> Text {
   expected = @ballots(election.expected_ballots)
@@ -92,6 +109,27 @@ fn Layout.exposures(self, scheme: Compared) -> Text {
   alignments[0] = :left
   "Exposure under {printf.replace_control_chars(scheme.name)}\n"
     + unicode.format_table(rows, alignments)
+}
+
+fn Layout.detail(self, name: Str, detail: Detail) -> Text {
+  amounts = detail.exposures()
+  var rows: List<List<Text>> = [table_row("Line", @sent + @candidates + ["Total"])]
+  for at, precinct in detail.survey.election.precincts {
+    cells = precinct.cells.map(cell => cell.utf8_lossy())
+    rows.push(table_row("{precinct.line}", cells + @with_total(amounts[at])))
+  }
+
+  totals = List.filled_by(@candidates.size, candidate => amounts.sum(row => row[candidate]))
+  rows.push(table_row("Total", List.filled(@sent.size, "") + @with_total(totals)))
+
+  alignments =
+    List.filled(1 + @sent.size, Align.left) + List.filled(@candidates.size + 1, Align.right)
+  "First position in each precinct under {printf.replace_control_chars(name)}\n"
+    + unicode.format_table(rows, alignments)
+}
+
+fn Layout.with_total(self, amounts: [Int]) -> List<Text> {
+  amounts.map(amount => @ballots(amount)) + [@ballots(amounts.sum())]
 }
 
 fn table_row(label: Str, cells: [Text]) -> List<Text> {

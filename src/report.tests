@@ -8,7 +8,7 @@ fn merged(name: Str, election: Election, rows: List<List<Ballots>>) -> SchemeRes
   group = election.groups[0]
   var exposure = Exposure(rows.size)
   exposure.add(Counts.check(group.size, rows), group.weight)
-  SchemeResult { name, outcome: :merged(exposure) }
+  SchemeResult { name, outcome: :merged(exposure, none) }
 }
 
 test "the whole report" {
@@ -110,7 +110,7 @@ test "the summary uses the singular for one" {
 
 test "ties are listed, and a long list is shortened" {
   candidates: List<Text> = ["A", "B", "C", "D", "E"]
-  layout = Layout { candidates, places: 0 }
+  layout = Layout { candidates, sent: [], places: 0 }
   expect layout.names([1, 2, 4]) == "B, C, E"
   expect layout.names([1, 2, 3, 4]) == "B and 3 others"
 }

@@ -22,8 +22,13 @@ pub fn Scheme.name(self) -> Text {
 }
 
 // `time_limit` is for each scheme, from its own start.
-pub data Plan { schemes: List<Scheme>, candidates: List<Text>, time_limit: Duration, jobs: Int }
-  where jobs >= 1
+pub data Plan {
+  schemes: List<Scheme>,
+  candidates: List<Text>,
+  time_limit: Duration,
+  jobs: Int,
+  keeps_detail: Bool = false,
+} where jobs >= 1
 
 // A scheme may be a script, so everything that it starts has to end with it. The second is for
 // helpers that exit just after their parent, as Python's multiprocessing has.
@@ -69,7 +74,9 @@ fn watch_schemes(plan: Plan, election: Election) -> List<Outcome>
     surveys.size == plan.schemes.size
       and candidate_count == plan.candidates.size
       and every scheme, survey in surveys {
-        survey.election == election and survey.kind == plan.schemes[scheme].kind
+        survey.election == election
+          and survey.kind == plan.schemes[scheme].kind
+          and survey.keeps_detail == plan.keeps_detail
       }
   }
 
@@ -106,7 +113,10 @@ fn watch_schemes(plan: Plan, election: Election) -> List<Outcome>
   precincts: List<u8> = if needs_precincts { list_precincts(election) } else { [] }
 
   frozen = Frozen.of(election)
-  surveys = plan.schemes.map(scheme => Survey { election: frozen, kind: scheme.kind })
+  surveys = plan.schemes.map(scheme => {
+    Survey { election: frozen, kind: scheme.kind, keeps_detail: plan.keeps_detail }
+  })
+
   var board = Board(surveys, plan.candidates.size)
   var processes = Children<Size>.new(max_queued_bytes: max(sizes.size, precincts.size))
   var started = 0, ended = 0, jobs = plan.jobs

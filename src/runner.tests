@@ -22,7 +22,7 @@ fn sound_after(delay: Duration) -> Script {
 
 test "a scheme is started once, with the number of candidates, and is sent each size once" {
   Exec.register("./a", sound_after(1s))
-  expect run(["a"]) is [:merged(_)]
+  expect run(["a"]) is [:merged(_, _)]
   expect Exec.calls == [["./a", "2"]]
   expect Exec.stdin_of(0) == "3\n10\n"
 }
@@ -32,7 +32,7 @@ test "both kinds share the jobs and the time limit, and each gets its own input"
   Exec.register("./b", Script { steps: [:read_to_end, :sleep(1h)] })
   began = Clock.monotonic()
   schemes: List<Scheme> = [Scheme { path: "b", kind: :by_precinct }] + ordinary(["a"])
-  expect run_mixed(schemes, jobs: 1) is [:excluded(:bad_exit(:timed_out)), :merged(_)]
+  expect run_mixed(schemes, jobs: 1) is [:excluded(:bad_exit(:timed_out)), :merged(_, _)]
   expect 19s <= Clock.monotonic() - began < 20s
   expect Exec.calls == [["./b", "2"], ["./a", "2"]]
   expect Exec.stdin_of(0) == "10\n3\n10\n" and Exec.stdin_of(1) == "3\n10\n"
@@ -50,7 +50,7 @@ test "schemes run at once, and their outcomes keep the plan's order" {
   began = Clock.monotonic()
   expect run(["stuck", "slow", "crash", "missing"]) is [
     :excluded(:bad_exit(:timed_out)),
-    :merged(_),
+    :merged(_, _),
     :excluded(:bad_exit(:exited(3))),
     :excluded(:bad_exit(:not_runnable)),
   ]
@@ -60,7 +60,7 @@ test "schemes run at once, and their outcomes keep the plan's order" {
 test "waiting for a turn doesn't use up a scheme's time" {
   Exec.register("./a", sound_after(9s))
   began = Clock.monotonic()
-  expect run(["a", "a", "a"], jobs: 2) is [:merged(_), :merged(_), :merged(_)]
+  expect run(["a", "a", "a"], jobs: 2) is [:merged(_, _), :merged(_, _), :merged(_, _)]
   expect 18s <= Clock.monotonic() - began < 19s
 }
 
@@ -78,14 +78,14 @@ test "a scheme that the others have left no room for waits, and fewer then run a
     },
   )
 
-  expect outcomes is [:merged(_), :merged(_), :merged(_), :merged(_)]
+  expect outcomes is [:merged(_, _), :merged(_, _), :merged(_, _), :merged(_, _)]
   expect 27s <= Clock.monotonic() - began < 28s
 }
 
 test "a scheme that can't be started even by itself is excluded, and the next still runs" {
   Exec.register("./a", sound_after(1s))
   Exec.spawn.answer_next(:failed(:too_many))
-  expect run(["a", "a"]) is [:excluded(:bad_exit(:failed(:too_many))), :merged(_)]
+  expect run(["a", "a"]) is [:excluded(:bad_exit(:failed(:too_many))), :merged(_, _)]
 }
 
 test "a scheme that keeps printing gets no extra time, and doesn't use up another's" {
@@ -97,7 +97,7 @@ test "a scheme that keeps printing gets no extra time, and doesn't use up anothe
   Exec.register("./chatty", chatty)
   Exec.register("./a", sound_after(9s))
   began = Clock.monotonic()
-  expect run(["chatty", "a"], jobs: 1) is [:excluded(:bad_exit(:timed_out)), :merged(_)]
+  expect run(["chatty", "a"], jobs: 1) is [:excluded(:bad_exit(:timed_out)), :merged(_, _)]
   expect 19s <= Clock.monotonic() - began < 20s
 }
 
@@ -130,7 +130,7 @@ fn run_crowd(first: Script, others: Size, time_limit: Duration) -> Outcome {
 }
 
 test "a scheme's time isn't used up by starting the others" {
-  expect run_crowd(sound_after(10ms), others: 300, time_limit: 200ms) is :merged(_)
+  expect run_crowd(sound_after(10ms), others: 300, time_limit: 200ms) is :merged(_, _)
 }
 
 test "a scheme gets no extra time while the others start" {

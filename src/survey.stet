@@ -7,7 +7,8 @@ pub type Kind = by_size | by_precinct
 // What one answer is about, for naming it in a reason.
 pub type Subject = size(Ballots) | precinct(line: Size, size: Ballots)
 
-pub data Survey { election: Frozen<Election>, kind: Kind }
+// The detail takes memory for every answer, so it's only kept if it will be printed.
+pub data Survey { election: Frozen<Election>, kind: Kind, keeps_detail: Bool = false }
 
 // The precincts that each answer stands for, in the order that the answers are due.
 pub spec fn Survey.groups(self) -> [SizeGroup] {
@@ -39,5 +40,18 @@ pub fn Survey.subject(self, at: Size) -> Subject {
   match @kind {
     :by_size => :size(@election.groups[at].size)
     :by_precinct => :precinct(@election.precincts[at].line, @election.precincts[at].size)
+  }
+}
+
+// Returns which answer has the counts for the precinct at this place in the table.
+pub fn Survey.answer_for(self, precinct: Size) -> Size {
+  require precinct < @election.precincts.size
+  claim result < @groups().size and @groups()[result].size == @election.precincts[precinct].size
+  claim if @kind is :by_precinct { result == precinct }
+
+  size = @election.precincts[precinct].size
+  match @kind {
+    :by_size => @election.groups.partition_point(group => group.size < size)
+    :by_precinct => precinct
   }
 }

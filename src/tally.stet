@@ -1,5 +1,6 @@
 // Merges one scheme's counts an answer at a time, and gives out the exposure only once it's whole.
 import ./counts { Counts, adds_up }
+import ./detail { Detail }
 import ./election { Ballots, SizeGroup }
 import ./exposure { Exposure, is_weighted_sum }
 import ./survey { Subject, Survey }
@@ -10,10 +11,19 @@ pub type Tally {
   pub readonly squares: ProofOnly<List<List<List<Ballots>>>>,
   merged: Size,
   exposure: Exposure,
+  first_counts: List<List<Ballots>> = [],
 }
   claim @merged == @squares.size and totals_hold(@squares, @survey.groups())
   claim is_merge_of(@exposure.rows, @squares, @survey.groups())
   claim @exposure.total == @survey.groups()[..@merged].sum(group => group.size * group.weight)
+  claim if @survey.keeps_detail { are_first_counts(@first_counts, @squares) }
+
+pub spec fn are_first_counts(first_counts: [List<Ballots>], squares: [[[Int]]]) -> Bool {
+  first_counts.size == squares.size and every at, counts in first_counts {
+    counts.size == squares[at].size
+      and every candidate, count in counts { count == count_in(squares[at], candidate, 0) }
+  }
+}
 
 // Each square adds up, both ways, to the size of the group in the same place.
 pub spec fn totals_hold(squares: [[[Int]]], groups: [SizeGroup]) -> Bool {
@@ -83,7 +93,9 @@ pub fn Tally.add(edit self, take rows: List<List<Ballots>>) {
   }
 
   group = @survey.group(@merged) else panic("an answer is due")
-  @exposure.add(Counts.check(group.size, rows), group.weight)
+  counts = Counts.check(group.size, rows)
+  @exposure.add(counts, group.weight)
+  if @survey.keeps_detail { @first_counts.push(counts.rows.map(row => row[0])) }
   @squares = proof_only(@squares + [old rows])
   @merged += 1
 }
@@ -94,4 +106,11 @@ pub fn Tally.whole_exposure(self) -> Exposure? {
   claim if result is some(whole) { adds_up(whole.rows, @survey.election.expected_ballots) }
 
   if @next_subject() is none { @exposure } else { none }
+}
+
+// Returns none unless the survey keeps it.
+pub fn Tally.detail(self) -> Detail? {
+  require @next_subject() is none
+
+  if @survey.keeps_detail { Detail { survey: @survey, first_counts: @first_counts } } else { none }
 }

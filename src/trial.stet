@@ -2,14 +2,15 @@
 import exec { ExitStatus, RunResult }
 import ./count_reader { BadLine, CountReader }
 import ./counts { BrokenTotal, adds_up }
+import ./detail { Detail }
 import ./exposure { Exposure }
 import ./output_format
 import ./soundness { is_sound, is_sound_so_far, squares_in }
 import ./survey { Kind, Subject, Survey }
-import ./tally { Tally, is_merge_of }
+import ./tally { Tally, are_first_counts, is_merge_of }
 
 // An excluded scheme has no exposure, so no part of it can reach the report.
-pub type Outcome = merged(Exposure) | excluded(Exclusion)
+pub type Outcome = merged(Exposure, Detail?) | excluded(Exclusion)
 
 pub type Exclusion =
   | bad_line(BadLine)
@@ -39,7 +40,7 @@ pub spec fn Trial.survey(self) -> Survey { @tally.survey }
 pub spec fn Trial.candidate_count(self) -> Int { @reader.width }
 
 // A scheme is merged exactly when it ended cleanly and its output is sound, and then its exposure
-// is made of the counts in that output.
+// and any detail are made of the counts in that output.
 pub spec fn is_right_verdict(
   verdict: Outcome,
   output: [u8],
@@ -52,11 +53,18 @@ pub spec fn is_right_verdict(
     and is_sound(output, candidate_count, survey.groups())
   match verdict {
     :excluded(_) => not deserves_merge
-    :merged(exposure) => deserves_merge
+    :merged(exposure, kept) => deserves_merge
       and exposure.rows.size == candidate_count
       and is_merge_of(exposure.rows, squares_in(output, candidate_count), survey.groups())
       and adds_up(exposure.rows, survey.election.expected_ballots)
       and exposure.total == survey.election.expected_ballots
+      and (kept is not none) == survey.keeps_detail
+      and if kept is some(detail) {
+        detail.survey == survey
+          and are_first_counts(detail.first_counts, squares_in(output, candidate_count))
+      } else {
+        true
+      }
   }
 }
 
@@ -160,5 +168,5 @@ pub fn Trial.finish(self, ending: RunResult) -> Outcome {
   ended.receive("\n")  // The last line needn't end in one.
   if ended.fault is some(fault) { return :excluded(fault) }
   if ended.tally.next_subject() is some(subject) { return :excluded(:missing_counts(subject)) }
-  :merged(ended.tally.whole_exposure() else panic("no answer is missing"))
+  :merged(ended.tally.whole_exposure() else panic("no answer is missing"), ended.tally.detail())
 }

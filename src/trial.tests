@@ -13,7 +13,7 @@ fn outcome_of(pieces: [[u8]], ending: RunResult = clean_exit, kind: Kind = :by_s
 
 test "a sound scheme is merged, however its last line ends" {
   outcome = outcome_of([sound.trim_end(), each("", "\n", "\r\n \n")])
-  expect outcome is :merged(exposure)
+  expect outcome is :merged(exposure, none)
     and exposure.rows == [[4_000_000, 4_000_000], [4_000_000, 4_000_000]]
 }
 

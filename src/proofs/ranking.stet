@@ -43,8 +43,9 @@ proof fn has_same_schemes(one: Ranking, other: Ranking) {
   }
 
   prove every i, a in one.compared {
-    ours[i].name == a.name
-      and any b in other.compared { a.name == b.name and identical(a.exposure, b.exposure) }
+    ours[i].name == a.name and any b in other.compared {
+      a.name == b.name and identical(a.exposure, b.exposure) and identical(a.detail, b.detail)
+    }
   }
 
   prove every i, a in one.excluded {

@@ -382,8 +382,24 @@ type Fault = sound | crashes | hangs | miscounts | stops_early | babbles
 
 data ModelPrecinct { size: Small, percent: Percent }
 
-// The scheme rotates the names by `step` from each ballot to the next.
-data ModelScheme { offset: Small, step: Small, fault: Fault, seconds: Small, seconds_again: Small }
+// The scheme rotates the names by `step` from each ballot to the next. One that has a `stride` is
+// run by precinct, and also rotates by that from each precinct to the next.
+data ModelScheme {
+  offset: Small,
+  step: Small,
+  stride: Small?,
+  fault: Fault,
+  seconds: Small,
+  seconds_again: Small,
+}
+
+fn ModelScheme.name(self, number: Int) -> Text {
+  if @stride is none { "s{number}" } else { "s{number} (by precinct)" }
+}
+
+fn arguments_for(schemes: [ModelScheme], order: [Int]) -> Text {
+  order.map(i => "{if schemes[i].stride is none { "" } else { "--by-precinct " }}s{i}").join(" ")
+}
 
 const names = ["Ann", "Bo", "Cy"]
 const model_race = "-p model.csv -c Ann,Bo,Cy -t 10s"
@@ -393,21 +409,21 @@ fn write_model_table(precincts: [ModelPrecinct]) {
   write_file("model.csv", "size,turnout\n{rows.join("")}")
 }
 
-fn ModelScheme.count(self, size: Int, candidate: Int, position: Int) -> Int {
+fn ModelScheme.count(self, at: Int, size: Int, candidate: Int, position: Int) -> Int {
   var count = 0
   for ballot in 0..size {
-    if (candidate + @offset + ballot * @step) % 3 == position { count += 1 }
+    if (candidate + @offset + at * (@stride else 0) + ballot * @step) % 3 == position { count += 1 }
   }
 
   count
 }
 
 fn ModelScheme.script(self, precincts: [ModelPrecinct], seconds: Int, piece_size: Int) -> Script {
+  in_table = precincts.map(precinct => Int(precinct.size))
   var lines = List<Text>()
-  for size in 0..=9 {
-    if not precincts.any(precinct => precinct.size == size) { continue }
+  for at, size in if @stride is none { Set.of(in_table).keys().sorted() } else { in_table } {
     for candidate in 0..3 {
-      lines.push([0, 1, 2].map(position => "{@count(size, candidate, position)}").join(" "))
+      lines.push([0, 1, 2].map(position => "{@count(at, size, candidate, position)}").join(" "))
     }
   }
 
@@ -445,11 +461,17 @@ fn cells_in(line: Str) -> List<Text> {
   line.split_text("  ").map(cell => copy cell.trim()).filter(cell => not cell.is_empty())
 }
 
-// In hundredths of a ballot.
-fn ModelScheme.column(self, precincts: [ModelPrecinct], position: Int) -> List<Int> {
-  [0, 1, 2].map(candidate => {
-    precincts.sum(precinct => @count(precinct.size, candidate, position) * precinct.percent)
+// Each candidate's exposure in each precinct, in hundredths of a ballot.
+fn ModelScheme.shares(self, precincts: [ModelPrecinct], position: Int) -> List<List<Int>> {
+  List.filled_by(precincts.size, at => {
+    ModelPrecinct { size, percent } = precincts[at]
+    [0, 1, 2].map(candidate => @count(at, size, candidate, position) * percent)
   })
+}
+
+fn ModelScheme.column(self, precincts: [ModelPrecinct], position: Int) -> List<Int> {
+  shares = @shares(precincts, position)
+  [0, 1, 2].map(candidate => shares.sum(row => row[candidate]))
 }
 
 fn ModelScheme.gaps(self, precincts: [ModelPrecinct]) -> List<Int> {
@@ -480,6 +502,18 @@ fn expect_exposures(printed: Str, name: Str, scheme: ModelScheme, precincts: [Mo
   expect amounts_in(lines[5]) == scheme.gaps(precincts)
 }
 
+fn expect_detail(lines: [Str], scheme: ModelScheme, precincts: [ModelPrecinct]) {
+  expect lines.size == precincts.size + 2
+  expect cells_in(lines[0]) == ["Line", "Ann", "Bo", "Cy", "Total"]
+  for at, row in scheme.shares(precincts, 0) {
+    expect amounts_in(lines[1 + at])
+      == [100 * (at + 2)] + row + [precincts[at].size * precincts[at].percent]
+  }
+
+  first = scheme.column(precincts, 0)
+  expect amounts_in(lines[1 + precincts.size]) == first + [first.sum()]
+}
+
 fn expect_comparison(line: Str, name: Str, scheme: ModelScheme, precincts: [ModelPrecinct]) {
   cells = cells_in(line)
   first = scheme.column(precincts, 0)
@@ -494,11 +528,23 @@ fn expect_comparison(line: Str, name: Str, scheme: ModelScheme, precincts: [Mode
 }
 
 // The schemes are named s0, s1 and so on.
-fn expect_model(printed: Str, schemes: [ModelScheme], precincts: [ModelPrecinct]) {
+fn expect_model(
+  printed: Str,
+  schemes: [ModelScheme],
+  precincts: [ModelPrecinct],
+  has_detail: Bool,
+) {
   var sound = List<Int>(), excluded = List<Text>()
   for i, scheme in schemes {
-    expect_exposures(printed, "s{i}", scheme, precincts)
-    if scheme.fault is :sound { sound.push(i) } else { excluded.push("s{i}") }
+    expect_exposures(printed, scheme.name(i), scheme, precincts)
+    detail = section(printed, "First position in each precinct under {scheme.name(i)}")
+    if has_detail and scheme.fault is :sound {
+      expect_detail(detail, scheme, precincts)
+    } else {
+      expect detail.is_empty()
+    }
+
+    if scheme.fault is :sound { sound.push(i) } else { excluded.push(scheme.name(i)) }
   }
 
   expect section(printed, "Excluded").map(line => cells_in(line)[0]) == excluded
@@ -511,7 +557,7 @@ fn expect_model(printed: Str, schemes: [ModelScheme], precincts: [ModelPrecinct]
   lines = section(printed, "Spread in first position, fairest scheme first")
   expect lines.size == if ranked.is_empty() { 0 } else { 1 + ranked.size }
   for place, i in ranked {
-    expect_comparison(lines[1 + place], "s{i}", schemes[i], precincts)
+    expect_comparison(lines[1 + place], schemes[i].name(i), schemes[i], precincts)
   }
 }
 
@@ -521,16 +567,18 @@ test "the report matches the model, whatever order the schemes start and finish 
   schemes: [ModelScheme; 3],
   jobs_again: Small,
   piece_size_again: Small,
+  has_detail: Bool,
 ) with scenarios {
   precincts = [first] + others.first_items(8)
+  options = "{model_race}{if has_detail { " --detail" } else { "" }}"
   with_tool(() => {
     write_model_table(precincts)
     for i, scheme in schemes {
       Exec.register_once("./s{i}", scheme.script(precincts, scheme.seconds, piece_size: 6))
     }
 
-    ran = run_command("{model_race} -j 3 s0 s1 s2")
-    expect_model(ran.stdout, schemes, precincts)
+    ran = run_command("{options} -j 3 {arguments_for(schemes, [0, 1, 2])}")
+    expect_model(ran.stdout, schemes, precincts, has_detail)
     expect ran.exit_code == if schemes.all(scheme => scheme.fault is :sound) { 0 } else { 1 }
 
     for i, scheme in schemes {
@@ -540,22 +588,42 @@ test "the report matches the model, whatever order the schemes start and finish 
       )
     }
 
-    expect run_command("{model_race} -j {1 + jobs_again} s2 s0 s1").stdout == ran.stdout
+    again = run_command("{options} -j {1 + jobs_again} {arguments_for(schemes, [2, 0, 1])}")
+    expect again.stdout == ran.stdout
   })
 }
 
 test "three sound schemes are ranked as in the model, in any order on the command line" (
   precincts: [ModelPrecinct; 2],
-  rotations: [(Small, Small); 3],
+  rotations: [(Small, Small, Small?); 3],
 ) with scenarios {
-  schemes = rotations.map(((offset, step)) => {
-    ModelScheme { offset, step, fault: :sound, seconds: 0, seconds_again: 0 }
+  schemes = rotations.map(((offset, step, stride)) => {
+    ModelScheme { offset, step, stride, fault: :sound, seconds: 0, seconds_again: 0 }
   })
 
   with_tool(() => {
     write_model_table(precincts)
     for i, scheme in schemes { Exec.register("./s{i}", scheme.script(precincts, 0, 1000)) }
-    ran = run_command("{model_race} {sim.one_of(["s0 s1 s2", "s2 s1 s0", "s1 s2 s0"])}")
-    expect_model(ran.stdout, schemes, precincts)
+    order = sim.one_of([[0, 1, 2], [2, 1, 0], [1, 2, 0]])
+    ran = run_command("{model_race} {arguments_for(schemes, order)}")
+    expect_model(ran.stdout, schemes, precincts, has_detail: false)
+  })
+}
+
+test "a scheme that looks only at sizes has the same exposures and detail either way" (
+  precincts: [ModelPrecinct; 6],
+  offset: Small,
+  step: Small,
+) with scenarios {
+  ordinary = ModelScheme { offset, step, stride: none, fault: :sound, seconds: 0, seconds_again: 0 }
+  with_tool(() => {
+    write_model_table(precincts)
+    Exec.register_once("./s", ordinary.script(precincts, 0, 1000))
+    Exec.register_once("./s", ModelScheme { ..ordinary, stride: 0 }.script(precincts, 0, 1000))
+    ran = run_command("{model_race} --detail s --by-precinct s")
+    for heading in ["Exposure under s", "First position in each precinct under s"] {
+      lines = section(ran.stdout, heading)
+      expect not lines.is_empty() and lines == section(ran.stdout, "{heading} (by precinct)")
+    }
   })
 }

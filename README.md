@@ -30,14 +30,56 @@ The report begins like this, and goes on to a table of exposures for each scheme
 - **The exit code** is 0 if every scheme was compared, 1 if any was excluded, 2 if the options or
   the table can't be used, and 3 if the report couldn't be written.
 
+## Rotating from one precinct to the next
+
+An ordinary scheme is asked about each size once. One that's named by `--by-precinct` is asked about
+every precinct, and is called `PATH (by precinct)`. Only that option may be repeated. Both kinds
+share the jobs, the time limit and the ranking, and one file may be run both ways.
+
+Each of these examples gives a precinct one order, which is the list of candidates turned to begin at:
+- **next-precinct.sh:** the next name for each precinct.
+- **next-district.sh:** the next name for each new district, which is the first column in `--send`.
+- **fewest-voters.sh:** the name that leads for the fewest voters so far, taking the largest
+  precincts first. Ties go to the earlier name and row.
+
+To compare them:
+
+    tmp/main -p examples/precincts.csv -c Ann,Bo,Cy -t 10s --send district --detail \
+      --by-precinct examples/by-precinct/next-precinct.sh \
+      --by-precinct examples/by-precinct/next-district.sh \
+      --by-precinct examples/by-precinct/fewest-voters.sh
+
+    Scheme                                               Best-placed  Worst-placed    Spread  Of ballots  Widest at any position
+    examples/by-precinct/fewest-voters.sh (by precinct)  Ann          Bo              165.10       6.98%                  165.10
+    examples/by-precinct/next-district.sh (by precinct)  Ann          Cy              293.90      12.42%                  293.90
+    examples/by-precinct/next-precinct.sh (by precinct)  Ann          Bo            1,178.50      49.78%                1,178.50
+
+`--send district,precinct` gives those columns of the table to the by-precinct schemes. It refuses
+`turnout`, since a scheme that's fitted to the forecast would look fairer than it is.
+
+`--detail` shows where a spread comes from. After the exposures of each compared scheme, of either
+kind, it adds a table like this. `Line` is the table's line on which the precinct's row begins.
+
+    First position in each precinct under examples/by-precinct/fewest-voters.sh (by precinct)
+    Line   district     Ann      Bo      Cy     Total
+    2      North     775.00    0.00    0.00    775.00
+    3      North       0.00    0.00  206.40    206.40
+    4      South       0.00    0.00  621.25    621.25
+    5      East        0.00  687.50    0.00    687.50
+    6      South      77.60    0.00    0.00     77.60
+    Total            852.60  687.50  827.65  2,367.75
+
 ## Writing a scheme
 
 A scheme is an executable file, and runs with your rights. Its one argument is the number of
 candidates, and its standard input has each precinct size on a line, once, from the smallest up.
+A by-precinct scheme gets a line for each precinct instead, in the table's order. It has the size,
+and then each cell that `--send` names, trimmed and after a tab, even if it's empty.
 
-For each size in turn, it prints a line for each candidate, in the order of `--candidates`. The line
-says how many of that precinct's ballots put the candidate first, second and so on. Each line and
-each column has to add up to the size. Then it exits with 0.
+For each line of its input in turn, it prints a line for each candidate, in the order of
+`--candidates`. That says how many of the precinct's ballots put the candidate first, second and so
+on. Each line and each column has to add up to the size. Then it exits with 0. It may answer as it
+reads, or read everything first.
 
     $ echo 10 | examples/by-ballot.sh 3
     4 3 3

@@ -22,14 +22,11 @@ data Options {
   candidates: Text,  // the names, with commas between them
   time_limit: TimeLimit,  // how long each scheme may run, such as 30s
   jobs: Jobs?,  // how many schemes run at once (default: one for each core)
-  detail: Flag,  // show each precinct's exposures in first position
+  detail: Bool,  // show each precinct's exposures in first position
 } where schemes.size + by_precinct.size > 0, "too few arguments for SCHEME...: expected at least 1"
 
 type TimeLimit = Duration where it > 0s, "must be more than 0s"
 type Jobs = Int where it >= 1
-
-// `reject_repeats` lets a Bool be given twice, so this has an item for each use.
-type Flag = List<Bool> where it.size <= 1, "was given twice"
 
 Options is cli.Cli {
   schemes as "SCHEME",
@@ -80,7 +77,7 @@ fn compare_schemes(options: Options) -> u8 {
     candidates: parse_candidates(options.candidates),
     time_limit: options.time_limit,
     jobs: options.jobs else cores.count(),
-    keeps_detail: not options.detail.is_empty(),
+    keeps_detail: options.detail,
   }
 
   sent = sent_columns(options.send)
@@ -97,7 +94,18 @@ fn compare_schemes(options: Options) -> u8 {
   if results.any(scheme => scheme.outcome is :excluded(_)) { 1 } else { 0 }
 }
 
+// `reject_repeats` lets a flag be given twice.
+fn is_detail_repeated() -> Bool {
+  words = Env.args()
+  options_end = words.find_where(word => word == "--") else words.size
+  words[..options_end].count(word => word == "--detail") > 1
+}
+
 fn main() -> u8 {
   options = cli.read<Options>("rotation", reject_repeats: true) catch e { return cli.report(e) }
+  if is_detail_repeated() {
+    return cli.report(cli.invalid("rotation", "--detail was given twice"))
+  }
+
   compare_schemes(options) catch e { io.report(2, "rotation: {system.unquoted_line(e.message)}") }
 }

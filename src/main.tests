@@ -109,6 +109,14 @@ test "an option that's given twice is refused, and neither value is dropped" wit
   })
 }
 
+test "a repeated --detail is named, and a scheme of that name isn't taken for one" with scenarios {
+  with_tool(() => {
+    Exec.register("./--detail", printing("2 1\n1 2\n5 5\n5 5\n"))
+    expect run_command("--detail {race} a --detail").stderr.contains("--detail was given twice")
+    expect run_command("--detail {race} -- --detail").exit_code == 0
+  })
+}
+
 test "a report that can't be written exits with 3" with scenarios {
   with_tool(() => {
     Exec.register("./swap", printing("2 1\n1 2\n5 5\n5 5\n", delay: 1s))

@@ -18,6 +18,8 @@ pub data Precinct { size: Ballots, turnout: Turnout, line: Size, cells: List<Lis
 // it's what one ballot in those counts is worth, in millionths of a ballot cast.
 pub data SizeGroup { size: Ballots, weight: Int } where weight >= 0
 
+pub fn Precinct.as_group(self) -> SizeGroup { SizeGroup { size: @size, weight: @turnout } }
+
 pub type Election {
   pub readonly precincts: Frozen<List<Precinct>>,
   pub readonly groups: List<SizeGroup>,
@@ -42,7 +44,11 @@ pub fn Election.of(take precincts: List<Precinct>) -> Election? {
   claim if result is some(election) { election.precincts == old precincts }
 
   expected_ballots = try total_expected_ballots(precincts)
-  groups = group_neighbors(precincts.sorted_by(precinct => precinct.size))
+
+  // These are much quicker to sort than whole precincts.
+  var parts = precincts.map(precinct => precinct.as_group())
+  parts.sort_by_int(part => part.size)
+  groups = join_neighbors(parts)
   Election { precincts: Frozen.of(precincts), groups, expected_ballots }
 }
 
@@ -54,9 +60,11 @@ pub spec fn sizes_rise(groups: [SizeGroup]) -> Bool {
 
 spec fn has_same_sizes(groups: [SizeGroup], precincts: [Precinct]) -> Bool {
   every size: Int {
-    groups.any(group => group.size == size) == precincts.any(precinct => precinct.size == size)
+    has_size(groups, size) == precincts.any(precinct => precinct.size == size)
   }
 }
+
+spec fn has_size(groups: [SizeGroup], size: Int) -> Bool { groups.any(group => group.size == size) }
 
 spec fn weight_at(groups: [SizeGroup], size: Int) -> Int {
   groups.sum(group => if group.size == size { group.weight } else { 0 })
@@ -75,21 +83,22 @@ fn total_expected_ballots(precincts: [Precinct]) -> Int? {
   total
 }
 
-// Makes a group of each run of precincts that have the same size.
-fn group_neighbors(precincts: [Precinct]) -> List<SizeGroup> {
-  proved require every i in 1..precincts.size { precincts[i - 1].size <= precincts[i].size }
+// Joins each run of groups that have the same size.
+fn join_neighbors(parts: [SizeGroup]) -> List<SizeGroup> {
+  proved require every i in 1..parts.size { parts[i - 1].size <= parts[i].size }
 
   var groups = List<SizeGroup>()
-  for at, precinct in precincts {
+  for at, part in parts {
     invariant groups.sum(group => group.size * group.weight)
-      == precincts[..at].sum(each => each.size * each.turnout)
-    invariant every size: Int { weight_at(groups, size) == turnout_at(precincts[..at], size) }
-    invariant sizes_rise(groups) and has_same_sizes(groups, precincts[..at])
+      == parts[..at].sum(each => each.size * each.weight)
+    invariant every size: Int { weight_at(groups, size) == weight_at(parts[..at], size) }
+    invariant sizes_rise(groups)
+    invariant every size: Int { has_size(groups, size) == has_size(parts[..at], size) }
 
-    if groups.last() is some(last) and last.size == precinct.size {
-      groups[groups.size - 1].weight += precinct.turnout
+    if groups.last() is some(last) and last.size == part.size {
+      groups[groups.size - 1].weight += part.weight
     } else {
-      groups.push(SizeGroup { size: precinct.size, weight: precinct.turnout })
+      groups.push(part)
     }
   }
 

@@ -27,10 +27,7 @@ pub fn Survey.group(self, at: Size) -> SizeGroup? {
 
   match @kind {
     :by_size => try @election.groups.get(at)
-    :by_precinct => {
-      precinct = try @election.precincts.get(at)
-      SizeGroup { size: precinct.size, weight: precinct.turnout }
-    }
+    :by_precinct => (try @election.precincts.get(at)).as_group()
   }
 }
 

@@ -64,7 +64,9 @@ spec fn has_same_sizes(groups: [SizeGroup], precincts: [Precinct]) -> Bool {
   }
 }
 
-spec fn has_size(groups: [SizeGroup], size: Int) -> Bool { groups.any(group => group.size == size) }
+pub spec fn has_size(groups: [SizeGroup], size: Int) -> Bool {
+  groups.any(group => group.size == size)
+}
 
 spec fn weight_at(groups: [SizeGroup], size: Int) -> Int {
   groups.sum(group => if group.size == size { group.weight } else { 0 })
@@ -93,6 +95,7 @@ fn join_neighbors(parts: [SizeGroup]) -> List<SizeGroup> {
       == parts[..at].sum(each => each.size * each.weight)
     invariant every size: Int { weight_at(groups, size) == weight_at(parts[..at], size) }
     invariant sizes_rise(groups)
+    invariant every group in groups { at > 0 and group.size <= parts[at - 1].size }
     invariant every size: Int { has_size(groups, size) == has_size(parts[..at], size) }
 
     if groups.last() is some(last) and last.size == part.size {

@@ -1,5 +1,5 @@
 // What a scheme is asked about, and what each of its answers is worth.
-import ./election { Ballots, Election, SizeGroup }
+import ./election { Ballots, Election, SizeGroup, has_size }
 
 // An ordinary scheme is asked about each size once, and the other kind about every precinct.
 pub type Kind = by_size | by_precinct
@@ -47,6 +47,8 @@ pub fn Survey.answer_for(self, precinct: Size) -> Size {
   claim if @kind is :by_precinct { result == precinct }
 
   size = @election.precincts[precinct].size
+  prove has_size(@election.groups, size)
+  prove @election.groups.is_partitioned(group => group.size < size)
   match @kind {
     :by_size => @election.groups.partition_point(group => group.size < size)
     :by_precinct => precinct

@@ -38,9 +38,47 @@ Options is cli.Cli {
   jobs as "-j --jobs N"
 }
 
+// The options and the table reach the loop that watches the schemes unchanged, and nothing else
+// runs a scheme.
+claim before runner.watch_schemes(plan, election) {
+  any cli.read<Options>(_, _, _, _, _) returned options {
+    has_schemes_of(plan, options)
+      and plan.time_limit == options.time_limit
+      and plan.keeps_detail == options.detail
+      and (options.jobs is none or options.jobs == plan.jobs)
+      and any parse_candidates(list) returned names {
+        list == options.candidates and names == plan.candidates
+      }
+      and any read_election(file, sent) returned table {
+        file == options.precincts and sent == sent_columns(options.send) and table == election
+      }
+  }
+}
+
+claim never uses programs except [runner.watch_schemes]
+
+spec fn has_schemes_of(plan: Plan, options: Options) -> Bool {
+  ordinary = options.schemes.size
+  plan.schemes.size == ordinary + options.by_precinct.size and every at, scheme in plan.schemes {
+    if at < ordinary {
+      scheme.kind == :by_size and scheme.path == options.schemes[at].text()
+    } else {
+      scheme.kind == :by_precinct and scheme.path == options.by_precinct[at - ordinary].text()
+    }
+  }
+}
+
 type BadInput { message: Text }
 
 fn read_election(file: cli.File, sent: [Text]) -> Election {
+  // The result is what was parsed from the bytes of that file.
+  claim before io.reader(path) { path.display() == file.path().display() }
+  claim if succeeds {
+    any io.Reader.read_all(_, _) returned contents {
+      precinct_table.parse(system.decode_file_name(contents), sent) returned result
+    }
+  }
+
   bytes = io.reader(file.path()).read_all() catch e { fail BadInput { message: "{e.unquoted()}" } }
 
   // Replacing the bytes that aren't UTF-8 could give two districts the same name.

@@ -1,4 +1,5 @@
 // The precincts of an election, both in the table's order and grouped by size.
+part proofs/election
 
 // Turnouts and expected ballots are whole numbers of millionths, so that no sum is ever rounded.
 pub const decimal_places = 6

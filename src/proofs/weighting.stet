@@ -1,0 +1,119 @@
+// Why a sum over a scheme's answers is a sum over the precincts.
+part of weighting
+
+proof fn has_every_square(output: [u8], width: Int, groups: [SizeGroup]) {
+  require width > 0, soundness.is_sound(output, width, groups)
+  claim squares_in(output, width).size == groups.size
+
+  soundness.end_settles_it(output, width, groups)
+}
+
+spec fn count_at_size(
+  squares: [[[Int]]],
+  groups: [SizeGroup],
+  size: Int,
+  candidate: Int,
+  position: Int,
+) -> Int {
+  at = groups.find_where(group => group.size == size) else return 0
+  count_in(squares.get(at) else [], candidate, position)
+}
+
+proof fn is_sum_of_terms(
+  terms: [Int],
+  squares: [[[Int]]],
+  groups: [SizeGroup],
+  candidate: Int,
+  position: Int,
+) {
+  require terms.size == squares.size <= groups.size
+  require every at, term in terms {
+    term == count_in(squares[at], candidate, position) * groups[at].weight
+  }
+
+  claim terms.sum() == weighted_count(squares, groups, candidate, position)
+
+  last = terms.size - 1
+  if last >= 0 {
+    is_sum_of_terms(terms[..last], squares[..last], groups, candidate, position)
+  }
+}
+
+proof fn adds_up_by_size(
+  terms: [Int],
+  squares: [[[Int]]],
+  election: Election,
+  candidate: Int,
+  position: Int,
+) {
+  require squares.size == election.groups.size, terms.size == election.precincts.size
+  require every at, precinct in election.precincts {
+    terms[at]
+      == count_at_size(squares, election.groups, precinct.size, candidate, position)
+        * precinct.turnout
+  }
+
+  claim terms.sum() == weighted_count(squares, election.groups, candidate, position)
+
+  groups = election.groups
+  prove every at, group in groups { groups.find_where(each => each.size == group.size) == at }
+  by_group = groups.map(
+    group => count_at_size(squares, groups, group.size, candidate, position) * group.weight
+  )
+  is_sum_of_terms(by_group, squares, groups, candidate, position)
+  grouping_keeps_sums(election, size => count_at_size(squares, groups, size, candidate, position))
+  prove terms == election.precincts.map(
+    precinct => count_at_size(squares, groups, precinct.size, candidate, position)
+      * precinct.turnout
+  )
+}
+
+proof fn adds_up_by_precinct(
+  terms: [Int],
+  squares: [[[Int]]],
+  survey: Survey,
+  candidate: Int,
+  position: Int,
+) {
+  require squares.size == survey.groups().size, terms.size == survey.election.precincts.size
+  require every at, precinct in survey.election.precincts {
+    terms[at] == count_in(squares[survey.answer_for(at)], candidate, position) * precinct.turnout
+  }
+
+  claim terms.sum() == weighted_count(squares, survey.groups(), candidate, position)
+
+  match survey.kind {
+    :by_size => adds_up_by_size(terms, squares, survey.election, candidate, position)
+    :by_precinct => is_sum_of_terms(terms, squares, survey.groups(), candidate, position)
+  }
+}
+
+proof fn same_count(
+  by_size: Survey,
+  size_squares: [[[Int]]],
+  by_precinct: Survey,
+  precinct_squares: [[[Int]]],
+  candidate: Int,
+  position: Int,
+) {
+  require by_size.kind is :by_size,
+    by_precinct.kind is :by_precinct,
+    by_size.election == by_precinct.election
+  require size_squares.size == by_size.groups().size,
+    precinct_squares.size == by_precinct.groups().size
+  require every i, group in by_size.election.groups {
+    every j, precinct in by_size.election.precincts {
+      if group.size == precinct.size { size_squares.get(i) == precinct_squares.get(j) }
+    }
+  }
+
+  claim weighted_count(size_squares, by_size.groups(), candidate, position)
+    == weighted_count(precinct_squares, by_precinct.groups(), candidate, position)
+
+  precincts = by_size.election.precincts
+  terms = range_list(0, precincts.size)
+    .map(at => count_in(precinct_squares[at], candidate, position) * precincts[at].turnout)
+  prove every precinct in precincts { has_size(by_size.election.groups, precinct.size) }
+  is_sum_of_terms(terms, precinct_squares, by_precinct.groups(), candidate, position)
+  adds_up_by_size(terms, size_squares, by_size.election, candidate, position)
+}

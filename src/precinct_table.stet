@@ -65,8 +65,11 @@ fn column_key(name: Str) -> Text { name.trim().lower_ascii() }
 
 // The places in a row of the cells that are used.
 type Columns { size: Size, turnout: Size, sent: List<Size> }
+  claim @size != @turnout and not @sent.has(@turnout)
 
 fn Columns.find(names: [Text], sent: [Text], line: Size) -> Columns {
+  claim if succeeds { names[result.turnout] == "turnout" }
+
   size = find_column(names, "size", line)
   turnout = find_column(names, "turnout", line)
   var places = List<Size>()
@@ -75,6 +78,12 @@ fn Columns.find(names: [Text], sent: [Text], line: Size) -> Columns {
 }
 
 fn Columns.read(self, row: [Text], line: Size) -> Precinct {
+  // What's sent is the trimmed cells of those columns, and none of them can split a line or a cell.
+  claim if succeeds {
+    result.cells == @sent.map(place => system.raw_name_bytes(row[place].trim()))
+      and result.cells.all(cell => not (cell.has('\t') or cell.has('\r') or cell.has('\n')))
+  }
+
   size = parse_size(row[@size].trim()) else fail Problem.bad_size(line)
   turnout = parse_turnout(row[@turnout].trim()) else fail Problem.bad_turnout(line)
   cells = @sent.map(place => system.raw_name_bytes(row[place].trim()))
@@ -83,6 +92,15 @@ fn Columns.read(self, row: [Text], line: Size) -> Precinct {
   }
 
   Precinct { size, turnout, line, cells }
+}
+
+// A row's turnout has no say in the size or the cells that a scheme is sent.
+pub proof fn turnout_is_hidden(columns: Columns, one: [Text], other: [Text], line: Size) {
+  require one.size == other.size
+  require every place, cell in one { place == columns.turnout or cell == other[place] }
+  claim if columns.read(one, line) returns a and columns.read(other, line) returns b {
+    a.size == b.size and a.cells == b.cells
+  }
 }
 
 fn find_sent_column(names: [Text], typed: Str) -> Size {

@@ -1,5 +1,5 @@
 // What each kind of scheme is sent.
-import ./election { Election, Precinct }
+import ./election { Election, Precinct, has_size }
 import ./survey { Kind }
 
 pub spec fn input_for(election: Election, kind: Kind) -> [u8] {
@@ -34,4 +34,37 @@ pub fn list_precincts(election: Election) -> List<u8> {
   }
 
   input
+}
+
+// Changing only turnouts never changes what any scheme is sent.
+pub proof fn turnouts_are_hidden(one: Election, other: Election, kind: Kind) {
+  require one.precincts.size == other.precincts.size
+  require every at, precinct in one.precincts {
+    precinct.size == other.precincts[at].size and precinct.cells == other.precincts[at].cells
+  }
+
+  claim input_for(one, kind) == input_for(other, kind)
+
+  has_sizes_of(one, other)
+  has_sizes_of(other, one)
+  same_members_sorted(
+    one.groups.map(group => Int(group.size)),
+    other.groups.map(group => Int(group.size)),
+    (a, b) => a < b,
+  )
+  flat_map_same(
+    one.groups,
+    group => signed_decimal(group.size) + ['\n'],
+    other.groups,
+    group => signed_decimal(group.size) + ['\n'],
+  )
+  flat_map_same(one.precincts, line_for, other.precincts, line_for)
+}
+
+proof fn has_sizes_of(one: Election, other: Election) {
+  require one.precincts.size == other.precincts.size
+  require every at, precinct in one.precincts { precinct.size == other.precincts[at].size }
+  claim every group in other.groups { has_size(one.groups, group.size) } by {
+    prove has_size(other.groups, group.size)
+  }
 }

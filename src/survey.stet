@@ -33,6 +33,11 @@ pub fn Survey.group(self, at: Size) -> SizeGroup? {
 
 pub fn Survey.subject(self, at: Size) -> Subject {
   require @group(at) is not none
+  claim match result {
+    :size(size) => @kind is :by_size and size == @groups()[at].size
+    :precinct(line, size) =>
+      @kind is :by_precinct and size == @groups()[at].size and line == @election.precincts[at].line
+  }
 
   match @kind {
     :by_size => :size(@election.groups[at].size)

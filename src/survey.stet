@@ -53,7 +53,6 @@ pub fn Survey.answer_for(self, precinct: Size) -> Size {
 
   size = @election.precincts[precinct].size
   prove has_size(@election.groups, size)
-  prove @election.groups.is_partitioned(group => group.size < size)
   match @kind {
     :by_size => @election.groups.partition_point(group => group.size < size)
     :by_precinct => precinct

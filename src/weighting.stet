@@ -77,7 +77,6 @@ pub proof fn same_either_way(
     }
   } by {
     has_every_square(size_output, width, by_size.groups())
-    has_every_square(precinct_output, width, by_precinct.groups())
     same_count(
       by_size,
       squares_in(size_output, width),

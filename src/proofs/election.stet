@@ -6,7 +6,6 @@ pub proof fn grouping_keeps_sums(election: Election, value: fn(Int) -> Int) {
     == election.precincts.sum(precinct => value(precinct.size) * precinct.turnout)
 
   first_groups_keep_sums(election, value, election.groups.size)
-  prove every precinct in election.precincts { has_size(election.groups, precinct.size) }
 }
 
 proof fn first_groups_keep_sums(election: Election, value: fn(Int) -> Int, count: Int) {
@@ -21,6 +20,8 @@ proof fn first_groups_keep_sums(election: Election, value: fn(Int) -> Int, count
   if groups.last() is some(last) {
     first_groups_keep_sums(election, value, count - 1)
     weight_is_alone(election.groups, count - 1)
+
+    // The last group's weight is the turnouts of just the precincts that it adds.
     prove turnout_at(election.precincts, last.size) == last.weight
     one_more_size(election.precincts, groups[..count - 1], groups, last.size, value)
   }
@@ -29,9 +30,6 @@ proof fn first_groups_keep_sums(election: Election, value: fn(Int) -> Int, count
 proof fn weight_is_alone(groups: [SizeGroup], at: Int) {
   require sizes_rise(groups), 0 <= at < groups.size
   claim weight_at(groups, groups[at].size) == groups[at].weight
-
-  prove weight_at(groups[..at], groups[at].size) == 0
-  prove weight_at(groups[at + 1..], groups[at].size) == 0
 }
 
 proof fn one_more_size(

@@ -56,16 +56,11 @@ proof fn adds_up_by_size(
   claim terms.sum() == weighted_count(squares, election.groups, candidate, position)
 
   groups = election.groups
-  prove every at, group in groups { groups.find_where(each => each.size == group.size) == at }
   by_group = groups.map(
     group => count_at_size(squares, groups, group.size, candidate, position) * group.weight
   )
   is_sum_of_terms(by_group, squares, groups, candidate, position)
   grouping_keeps_sums(election, size => count_at_size(squares, groups, size, candidate, position))
-  prove terms == election.precincts.map(
-    precinct => count_at_size(squares, groups, precinct.size, candidate, position)
-      * precinct.turnout
-  )
 }
 
 proof fn adds_up_by_precinct(

@@ -88,9 +88,21 @@ reads, or read everything first.
 
 ## What's proved
 
+These hold for both kinds of scheme.
+
+**The options and the table,** once they've been parsed:
+- The loop that watches the schemes gets the schemes and their kinds, the candidates, the time limit,
+  `--jobs` if it's given, `--detail` and the table with its sent columns, all unchanged. Nothing else
+  starts a program.
+
 **The precincts,** from the rows that were read out of the table:
 - Every precinct's turnout is counted once, under its own size.
-- What a scheme is sent has each of the table's sizes once, from the smallest up, and no others.
+- What an ordinary scheme is sent has each of the table's sizes once, from the smallest up, and no
+  others. A by-precinct scheme's input has just a line for each precinct, in order, with its size
+  and its sent cells.
+- The turnout's column is never among the sent ones, and a row's turnout has no say in its size or
+  its sent cells. Precincts that differ only in their turnouts give a scheme the same input.
+- No sent cell holds a tab, CR or newline.
 
 **A scheme's verdict,** from the bytes that it printed and the way that its process ended:
 - It's merged exactly when it exited with 0, left nothing running, and printed just what "Writing a
@@ -98,7 +110,12 @@ reads, or read everything first.
   its output. An excluded one has no numbers to report. src/soundness.stet and
   src/output_format.stet define sound output.
 - Each exposure in a merged scheme is the sum, over the sizes, of the count that it printed for that
-  candidate and position, times the turnouts at that size.
+  candidate and position, times the turnouts at that size. For a by-precinct scheme it's the sum,
+  over the precincts, of that count times the precinct's own turnout.
+- So a scheme that gives each precinct the counts that it gives that size has the same exposures
+  either way.
+- Each amount in the detail is the scheme's first-position count for that precinct, times its
+  turnout. A candidate's amounts add up exactly to their exposure in first position.
 - Each candidate's exposures add up to the expected ballots, and so do each position's.
 - A scheme is only stopped before its time limit if nothing that it might still print could make it
   sound. The fault that stopped it is then the reason, however it ends.
@@ -124,16 +141,18 @@ reads, or read everything first.
 
 ## What's only tested
 
-- Reading the command line and the table.
+- Reading the command line and the table, including finding the sent columns by name, and each
+  precinct's line.
 - Running the processes: that each scheme's program is started and sent its input, that its outcome
   is paired with its name, waiting for a turn, enforcing the time limit, the log, and leaving
-  nothing running. The scripts in test/ try real processes, a log that isn't being read, and a
-  million precincts.
+  nothing running. The scripts in test/ try real processes, a log that isn't being read, a
+  million precincts, and 180,000 with by-precinct schemes and `--detail`.
+- The example schemes.
 - That an excluded scheme's reason describes what went wrong, and its wording. Only the check that
   finds a broken total is proved to name a line or column that's wrong, with its real sum.
-- Printing the report, including its amounts and percentages, and the exit code. Whole reports are
-  compared with a model that lays out every ballot, and with each other in different finishing
-  orders and with the output split in different places.
+- Printing the report, including its amounts, its percentages and the detail's rows, and the exit
+  code. Whole reports are compared with a model that lays out every ballot, and with each other in
+  different finishing orders and with the output split in different places.
 
 ## What's checked as it runs
 

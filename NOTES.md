@@ -1,16 +1,17 @@
 # Notes
 
 ## Open questions about the spec
-- **Is a district that comes back later in the table a "new district"?** It's taken not to be, since
-  an office prints one order for a whole district. So the example gives it the order that it had,
-  and the table needn't be sorted by district.
+- **Should `--only` be able to choose precincts by their turnout?** The ticket allows any column,
+  but with `--only turnout=0.5` a change to the forecast would change what the schemes are sent,
+  which rule 8 forbids. So that one column is refused, with exit code 2, as it is in `--send`.
 
 ## Rules that must always hold
 These hold for ordinary and by-precinct schemes alike.
 1. In every scheme that's compared, each candidate's exposures add up to the expected ballots cast,
    and so do each position's.
-2. Every precinct counts once, weighted by its own turnout. So a scheme that looks only at sizes has
-   the same exposures either way, and the detail adds up exactly to the first-position exposures.
+2. Every precinct in the run counts once, weighted by its own turnout. So a scheme that looks only at
+   sizes has the same exposures either way, and the detail adds up exactly to the first-position
+   exposures.
 3. A scheme that fails, times out or prints a count that breaks the totals is named as excluded,
    and none of its numbers are used.
 4. A sound scheme is never excluded or changed by what another scheme prints or how that one ends,
@@ -21,6 +22,9 @@ These hold for ordinary and by-precinct schemes alike.
 7. No scheme holds up the report past its time limit, or is left running afterward, unless it
    attacks the simulator's own processes. Schemes are trusted not to.
 8. Changing only turnouts never changes what any scheme is sent.
+9. With `--only`, the amounts and the ranking are the same as for a table that was cut down by hand
+   to those precincts.
+10. No precinct is left out without the report saying that it covers only part of the table.
 
 ## Other rules that a user would notice
 - Totals are checked at each size, or for a by-precinct scheme at each precinct, even one with no
@@ -44,8 +48,8 @@ These hold for ordinary and by-precinct schemes alike.
   those in the detail if it's printed. Only the "Of ballots" percentage is rounded, and upward, so
   0.00% means no spread at all.
 - A turnout is refused if it's finer than a millionth, or is above 1 with no % sign.
-- The table is refused if it has no precincts, or over about nine trillion expected ballots. A
-  precinct may have a size of 0, and schemes are asked about it like any other.
+- The table is refused if it has no precincts, or over about nine trillion expected ballots in those
+  that are kept. A precinct may have a size of 0, and schemes are asked about it like any other.
 - Column names may be in any order or case, and other columns are ignored. A table with two `size`
   or two `turnout` columns is refused, and so is a row that's longer or shorter than the first.
 - `--send` is refused if a name is blank or is `turnout`, if the table has no such column or two, or
@@ -53,6 +57,13 @@ These hold for ordinary and by-precinct schemes alike.
   may name `size`, or one column twice.
 - A sent cell is trimmed of ASCII whitespace, as a size is, and is otherwise sent byte for byte, even
   if it isn't UTF-8. The size that begins the line is in plain digits, however the table wrote it.
+- `--only` may name `size`, whose cells are then compared as text too. A value may hold `=`, but not
+  a comma. One that's given twice keeps its precincts once. If several values match no precinct,
+  they're all named.
+- The report has its `Only where` line whenever `--only` is given, even if every precinct is kept.
+  Control characters and bytes that aren't UTF-8 are compared exactly, but are shown there as U+FFFD.
+- A district that comes back later in the table isn't new, so next-district.sh gives it the order
+  that it had.
 - Candidates' names can't be blank, contain a comma or differ only in case.
 - Any option but `--by-precinct` is refused if it's given twice, even `--detail`.
 - A simulator that's suspended, as by Ctrl-Z, leaves its schemes and their clocks running.

@@ -2,6 +2,7 @@
 import csv
 import system
 import ./election { Ballots, Election, Precinct, Turnout }
+import ./selection { Selection }
 
 pub type Problem =
   | not_csv(csv.ParseError)
@@ -10,8 +11,10 @@ pub type Problem =
   | bad_turnout(line: Size)
   | blank_sent_name
   | turnout_sent
-  | ambiguous_sent_name(Text)
+  | ambiguous_name(Text)
   | bad_sent_cell(line: Size)
+  | turnout_selected
+  | unmatched_values(column: Text, values: List<Text>)
   | no_precincts
   | too_many_ballots
 
@@ -25,27 +28,35 @@ pub fn Problem.message(self) -> Text {
     :blank_sent_name => "a name in --send is blank"
     :turnout_sent => "the turnout can't be sent, since a scheme that's fitted to the forecast "
       + "would look fairer than it is"
-    :ambiguous_sent_name(name) => "the first line names more than one column \"{name}\""
+    :ambiguous_name(name) => "the first line names more than one column \"{name}\""
     :bad_sent_cell(line) => "line {line}: a cell that's sent can't hold a tab, CR or newline"
+    :turnout_selected => "--only can't name the turnout, since the forecast would then decide "
+      + "what the schemes are sent"
+    :unmatched_values(column, values) =>
+      "there's no precinct where {column} is {values.map(value => "\"{value}\"").join(" or ")}"
     :no_precincts => "there are no precincts"
     :too_many_ballots => "the expected ballots add up to more than nine trillion"
   }
 }
 
-// `sent` names the columns whose cells are kept. Bytes that aren't UTF-8 have to be escaped in
-// `text` as `system.decode_file_name` does it, and the cells get them back.
-pub fn parse(text: Str, sent: [Text] = []) -> Election {
-  precincts = read_precincts(text, sent) catch csv.ParseError(cause) { fail Problem.not_csv(cause) }
+// `sent` names the columns whose cells are kept, and `only` the rows. Bytes that aren't UTF-8 have
+// to be escaped in `text` as `system.decode_file_name` does it, and the cells get them back.
+pub fn parse(text: Str, sent: [Text] = [], only: Selection? = none) -> Election {
+  precincts = read_precincts(text, sent, only) catch csv.ParseError(cause) {
+    fail Problem.not_csv(cause)
+  }
+
   if precincts.is_empty() { fail Problem.no_precincts }
   Election.of(precincts) else fail Problem.too_many_ballots
 }
 
-fn read_precincts(text: Str, sent: [Text]) -> List<Precinct> {
+fn read_precincts(text: Str, sent: [Text], only: Selection?) -> List<Precinct> {
   // `named_reader` would refuse a repeated name even among the columns that aren't used.
   var reader = csv.reader(text, ',')
   if not reader.next() { fail Problem.no_column("size") }
   names = reader.row.map(name => column_key(name))
   columns = Columns.find(names, sent, reader.line)
+  var filter: RowFilter? = if only is some(selection) { RowFilter(names, selection) } else { none }
 
   var precincts = List<Precinct>()
   while reader.next() {
@@ -55,9 +66,11 @@ fn read_precincts(text: Str, sent: [Text]) -> List<Precinct> {
 
     // A spreadsheet saves a blank row as a line of commas.
     if reader.row.all(cell => cell.is_blank()) { continue }
+    if edit filter is some(rows) and not rows.admit(reader.row) { continue }
     precincts.push(columns.read(reader.row, reader.line))
   }
 
+  if filter is some(rows) { rows.check_all_matched() }
   precincts
 }
 
@@ -103,11 +116,40 @@ pub proof fn turnout_is_hidden(columns: Columns, one: [Text], other: [Text], lin
   }
 }
 
+// Picks out a selection's rows. `place` is its column, and `unmatched` has the values that no row
+// has had so far.
+type RowFilter { column: Text, place: Size, values: Set<Text>, unmatched: Set<Text> }
+
+fn RowFilter.new(names: [Text], only: Selection) -> RowFilter {
+  if column_key(only.column) == "turnout" { fail Problem.turnout_selected }
+  place = find_typed_column(names, only.column)
+  values = Set.of(only.values)
+  RowFilter { column: only.column, place, values, unmatched: values }
+}
+
+// Returns whether the row is kept.
+fn RowFilter.admit(edit self, row: [Text]) -> Bool {
+  cell = row[@place].trim()
+  @unmatched.swap_remove(cell)
+  @values.has(cell)
+}
+
+// A typing slip in one value would otherwise drop its precincts unnoticed.
+fn RowFilter.check_all_matched(self) {
+  if @unmatched.is_empty() { return }
+  fail Problem.unmatched_values(@column, @values.keys().filter(value => @unmatched.has(value)))
+}
+
 fn find_sent_column(names: [Text], typed: Str) -> Size {
   wanted = column_key(typed)
   if wanted.is_blank() { fail Problem.blank_sent_name }
   if wanted == "turnout" { fail Problem.turnout_sent }
-  if names.count(name => name == wanted) > 1 { fail Problem.ambiguous_sent_name(typed) }
+  find_typed_column(names, typed)
+}
+
+fn find_typed_column(names: [Text], typed: Str) -> Size {
+  wanted = column_key(typed)
+  if names.count(name => name == wanted) > 1 { fail Problem.ambiguous_name(typed) }
   names.find_where(name => name == wanted) else fail Problem.no_column(typed)
 }
 

@@ -126,11 +126,53 @@ test "a column that can't be sent is refused" {
   expect parse(table, ["size", each("", " ")]) fails :blank_sent_name
   expect parse(table, ["size", each("turnout", " TurnOut ")]) fails :turnout_sent
   expect parse(table, ["Ward"]) fails :no_column("Ward")
-  expect parse(table, ["notes"]) fails :ambiguous_sent_name("notes")
+  expect parse(table, ["notes"]) fails :ambiguous_name("notes")
 }
 
 test "a cell that would split a line of the input is refused, but only if it's sent" {
   table = "size,turnout,ward,name\n1,1,A,a\n2,0,B,\"Old{each("\t", "\r", "\n", "\r\n")}Town\"\n"
   expect parse(table, ["ward", "name"]) fails :bad_sent_cell(3)
   expect cells_of(table, ["ward"]) == [["A"], ["B"]]
+}
+
+fn lines_kept(table: Str, only: Str, sent: [Text] = []) -> List<Int> {
+  parse(table, sent, Selection.parse(only)).precincts.map(precinct => Int(precinct.line))
+}
+
+test "a selection compares trimmed cells exactly, and keeps the table's order and lines" {
+  table = " WARD ,size,turnout\n01,1,1\n1,01,1\nnorth,1,1\n,,\n\"\tNorth\n\",2,1\nNorthgate,2,1\n"
+  expect lines_kept(table, "Ward=North,1") == [3, 6]
+  expect lines_kept(table, "ward=01,north,01") == [2, 4]
+  expect lines_kept(table, "size=1") == [2, 4]
+}
+
+test "a row that's left out has to be well-formed, but its cells aren't checked" {
+  table = "ward,size,turnout,name\nA,4,1,a\n"
+  unusable = each("n/a,1,b", "4,,b", "4,62,b", "4,1,b\tc", "9223372036854775807,1,b")
+  expect lines_kept("{table}B,{unusable}\n", "ward=A", ["name"]) == [2]
+  expect lines_kept("{table}B,{unusable}\n", "ward=A,B", ["name"]) fails Problem(
+    :bad_size(3) | :bad_turnout(3) | :bad_sent_cell(3) | :too_many_ballots
+  )
+
+  for malformed in ["4,1", "1,250,1,b", "4,1,b\"c", "4,1,\"b"] {
+    expect lines_kept("{table}B,{malformed}\n", "ward=A") fails Problem(:not_csv(csv.ParseError {
+      line: 3,
+      ..,
+    }))
+  }
+}
+
+test "a column that can't select is refused" {
+  table = "size,turnout,notes,Notes\n1,1,a,a\n"
+  expect lines_kept(table, "Ward=a") fails Problem(:no_column("Ward"))
+  expect lines_kept(table, "notes=a") fails Problem(:ambiguous_name("notes"))
+  expect lines_kept(table, each("turnout=1", " TurnOut =1")) fails Problem(:turnout_selected)
+}
+
+test "each value that matches no precinct is named, even if the table is empty" {
+  table = "ward,size,turnout\n"
+  expect lines_kept("{table}A,1,1\nA,1,1\n", "ward=A,b,a,b") fails Problem(
+    :unmatched_values("ward", ["b", "a"])
+  )
+  expect lines_kept(table, "ward=A") fails Problem(:unmatched_values("ward", ["A"]))
 }

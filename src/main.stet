@@ -12,12 +12,14 @@ import ./precinct_table
 import ./ranking { SchemeResult }
 import ./report
 import ./runner { Plan, Scheme }
+import ./selection { Selection }
 
 // Compares how fairly ballot rotation schemes share the positions among candidates.
 data Options {
   schemes: List<cli.File>,  // a program that prints a scheme's counts for each size
   by_precinct: List<cli.File>,  // one that prints them for every precinct
   precincts: cli.File,  // a CSV table with the columns size and turnout
+  only: Text?,  // keep just these precincts, as in district=North,South
   send: Text?,  // columns to add to a by-precinct scheme's input, with commas between them
   candidates: Text,  // the names, with commas between them
   time_limit: TimeLimit,  // how long each scheme may run, such as 30s
@@ -32,6 +34,7 @@ Options is cli.Cli {
   schemes as "SCHEME",
   by_precinct as "--by-precinct SCHEME",
   precincts as "-p --precincts FILE",
+  only as "--only COLUMN=VALUES",
   send as "--send COLUMNS",
   candidates as "-c --candidates NAMES",
   time_limit as "-t --time-limit TIME",
@@ -49,8 +52,11 @@ claim before runner.watch_schemes(plan, election) {
       and any parse_candidates(list) returned names {
         list == options.candidates and names == plan.candidates
       }
-      and any read_election(file, sent) returned table {
-        file == options.precincts and sent == sent_columns(options.send) and table == election
+      and any read_election(file, sent, only) returned table {
+        file == options.precincts
+          and sent == sent_columns(options.send)
+          and parse_selection(options.only) returned only
+          and table == election
       }
   }
 }
@@ -70,19 +76,19 @@ spec fn has_schemes_of(plan: Plan, options: Options) -> Bool {
 
 type BadInput { message: Text }
 
-fn read_election(file: cli.File, sent: [Text]) -> Election {
+fn read_election(file: cli.File, sent: [Text], only: Selection?) -> Election {
   // The result is what was parsed from the bytes of that file.
   claim before io.reader(path) { path.display() == file.path().display() }
   claim if succeeds {
     any io.Reader.read_all(_, _) returned contents {
-      precinct_table.parse(system.decode_file_name(contents), sent) returned result
+      precinct_table.parse(system.decode_file_name(contents), sent, only) returned result
     }
   }
 
   bytes = io.reader(file.path()).read_all() catch e { fail BadInput { message: "{e.unquoted()}" } }
 
   // Replacing the bytes that aren't UTF-8 could give two districts the same name.
-  precinct_table.parse(system.decode_file_name(bytes), sent) catch problem {
+  precinct_table.parse(system.decode_file_name(bytes), sent, only) catch problem {
     fail BadInput { message: "{file.text()}: {problem.message()}" }
   }
 }
@@ -90,6 +96,10 @@ fn read_election(file: cli.File, sent: [Text]) -> Election {
 fn sent_columns(list: Text?) -> List<Text> {
   names = list else return []
   names.split(',').map(name => copy name.trim())
+}
+
+fn parse_selection(option: Text?) -> Selection? {
+  Selection.parse(try option) catch problem { fail BadInput { message: problem.message } }
 }
 
 fn parse_candidates(list: Str) -> List<Text> {
@@ -119,13 +129,14 @@ fn compare_schemes(options: Options) -> u8 {
   }
 
   sent = sent_columns(options.send)
-  election = read_election(options.precincts, sent)
+  only = parse_selection(options.only)
+  election = read_election(options.precincts, sent, only)
   var results = List<SchemeResult>()
   for scheme, outcome in take runner.run_schemes(plan, election) {
     results.push(SchemeResult { name: plan.schemes[scheme].name(), outcome })
   }
 
-  io.write_stdout(report.render(election, plan.candidates, results, sent)) catch e {
+  io.write_stdout(report.render(election, plan.candidates, results, sent, only)) catch e {
     return io.report(3, "rotation: the report is incomplete: {e}")
   }
 

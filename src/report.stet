@@ -6,19 +6,24 @@ import ./detail { Detail }
 import ./election { Election, decimal_places, one }
 import ./ranking { Compared, Excluded, Ranking, SchemeResult }
 import ./reasons
+import ./selection { Selection }
 
-// `sent` has the headings of the precincts' cells.
+// `sent` has the headings of the precincts' cells, and `only` is what they were selected by.
 pub fn render(
   election: Election,
   candidates: [Text],
   results: [SchemeResult],
   sent: [Text] = [],
+  only: Selection? = none,
 ) -> Text {
   require not candidates.is_empty()
 
   Ranking { compared, excluded } = Ranking.of(results)
   layout = Layout { candidates, sent, places: places_needed(election, compared) }
-  var sections: List<Text> = [layout.summary(election), layout.comparison(compared)]
+  var sections: List<Text> = [
+    layout.summary(election) + coverage(only),
+    layout.comparison(compared),
+  ]
   if not excluded.is_empty() { sections.push(layout.exclusions(excluded)) }
   for scheme in compared {
     sections.push(layout.exposures(scheme))
@@ -58,6 +63,12 @@ fn Layout.summary(self, election: Election) -> Text {
   "{@candidates.size.with_noun("candidate", "candidates")}, "
     + "{election.precincts.size.with_noun("precinct", "precincts")}, "
     + "{expected} {if expected == "1" { "ballot" } else { "ballots" }} expected\n"
+}
+
+fn coverage(only: Selection?) -> Text {
+  selection = only else return ""
+  condition = "{selection.column} is {selection.values.join(" or ")}"
+  "Only where {printf.replace_control_chars(condition)}\n"
 }
 
 fn Layout.comparison(self, compared: [Compared]) -> Text {

@@ -143,6 +143,11 @@ scheme saves-input "cat > input; $counts"
 expect_exit 0 "$PROGRAM" -p latin.csv -c Ann,Bo -t 60s --send ward --by-precinct saves-input
 printf '3\t\304\n10\t\326\n' | cmp - input
 
+# --only tells those two names apart as well.
+scheme saves-one 'cat > input; printf "5 5\n5 5\n"'
+expect_exit 0 "$PROGRAM" -p latin.csv -c Ann,Bo -t 60s --only "$(printf 'ward=\326')" saves-one
+echo 10 | cmp - input
+
 # Stopping the simulator stops its schemes, and prints no partial report.
 rm hung.pid
 "$PROGRAM" $race -t 60s yes hangs > out 2> err &

@@ -851,3 +851,44 @@ test "a scheme that looks only at sizes has the same exposures and detail either
     }
   })
 }
+
+const wards = ["North", "north", "1", "01"]
+
+type Ward = Int where 0 <= it <= 3
+
+test "a selection has the report of a table that's cut down by hand, and one line more" (
+  rows: [(Ward, ModelPrecinct); 6],
+  named_rows: [Small; 2],
+  schemes: [ModelScheme; 2],
+) with scenarios {
+  values = named_rows.map(at => wards[rows[at % rows.size].0])
+  kept = rows.filter(row => values.has(wards[row.0])).map(row => row.1)
+  lines = rows.map(((ward, precinct)) => "{precinct.size}, {wards[ward]} ,{precinct.percent}%\n")
+  with_tool(() => {
+    for i, scheme in schemes { Exec.register("./s{i}", scheme.script(kept, 0, 1000)) }
+    arguments = "{model_race} {arguments_for(schemes, [0, 1])}"
+    write_model_table(kept)
+    by_hand = run_command(arguments)
+
+    write_file("model.csv", "size,ward,turnout\n{lines.join("")}")
+    ran = run_command("--only ward={values.join(",")} {arguments}")
+    expect_model(ran.stdout, schemes, kept, has_detail: false)
+    expect ran.exit_code == by_hand.exit_code
+    for i in 0..2 { expect Exec.stdin_of(2 + i) == Exec.stdin_of(i) }
+
+    // A reason may name a line, which is different in the two tables.
+    expected = by_hand.stdout.lines()
+    printed = ran.stdout.lines()
+    expect printed[1] == "Only where ward is {values[0]} or {values[1]}"
+    expect printed.size == expected.size + 1
+    for at, line in expected {
+      expect without_line_number(printed[if at == 0 { 0 } else { at + 1 }])
+        == without_line_number(line)
+    }
+  })
+}
+
+fn without_line_number(line: Str) -> Text {
+  (before, some(rest)) = line.cut_text("the precinct on line ") else return line
+  "{before}{rest.cut(' ').1 else ""}"
+}

@@ -176,3 +176,25 @@ test "each value that matches no precinct is named, even if the table is empty" 
   )
   expect lines_kept(table, "ward=A") fails Problem(:unmatched_values("ward", ["A"]))
 }
+
+test "a selection keeps just its rows, each with its own line, or names what it didn't find" (
+  rows: List<(u8, u8, Turnout)>,
+  first: u8,
+  others: List<u8>,
+) {
+  values = ([first] + others).map(ward => "W{ward % 5}")
+  var table = "size,turnout,ward\n", kept = List<Precinct>(), missing = Set.of(values).keys()
+  for at, (number, size, turnout) in rows {
+    ward = "W{number % 5}"
+    table.add("{size},{turnout / one}.{(turnout % one).zero_pad(6)},{ward}\n")
+    if values.has(ward) { kept.push(Precinct { size, turnout, line: 2 + at }) }
+    missing.retain(value => value != ward)
+  }
+
+  only = Selection.parse("ward={values.join(",")}")
+  if missing.is_empty() {
+    expect parse(table, [], only) == Election.of(kept)
+  } else {
+    expect parse(table, [], only) fails :unmatched_values("ward", named) and named == missing
+  }
+}

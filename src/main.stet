@@ -61,6 +61,11 @@ claim before runner.watch_schemes(plan, election) {
   }
 }
 
+// The report is told of the very selection that its precincts were read with.
+claim before report.render(election, _, _, _, only) {
+  any read_election(_, _, selected) returned table { table == election and selected == only }
+}
+
 claim never uses programs except [runner.watch_schemes]
 
 spec fn has_schemes_of(plan: Plan, options: Options) -> Bool {
@@ -99,6 +104,11 @@ fn sent_columns(list: Text?) -> List<Text> {
 }
 
 fn parse_selection(option: Text?) -> Selection? {
+  claim if succeeds { (result is none) == (option is none) }
+  claim if succeeds and option is some(typed) {
+    Selection.parse(typed) returns selection and result == selection
+  }
+
   Selection.parse(try option) catch problem { fail BadInput { message: problem.message } }
 }
 
@@ -119,6 +129,10 @@ fn parse_candidates(list: Str) -> List<Text> {
 
 // Returns the exit code.
 fn compare_schemes(options: Options) -> u8 {
+  claim before io.write_stdout(printed) {
+    last report.render returned text and printed == text.bytes
+  }
+
   plan = Plan {
     schemes: options.schemes.map(file => Scheme { path: file.text(), kind: :by_size })
       + options.by_precinct.map(file => Scheme { path: file.text(), kind: :by_precinct }),

@@ -42,6 +42,10 @@ pub fn Problem.message(self) -> Text {
 // `sent` names the columns whose cells are kept, and `only` the rows. Bytes that aren't UTF-8 have
 // to be escaped in `text` as `system.decode_file_name` does it, and the cells get them back.
 pub fn parse(text: Str, sent: [Text] = [], only: Selection? = none) -> Election {
+  claim if succeeds {
+    last read_precincts(text, sent, only) returned precincts and result.precincts == precincts
+  }
+
   precincts = read_precincts(text, sent, only) catch csv.ParseError(cause) {
     fail Problem.not_csv(cause)
   }
@@ -51,6 +55,24 @@ pub fn parse(text: Str, sent: [Text] = [], only: Selection? = none) -> Election 
 }
 
 fn read_precincts(text: Str, sent: [Text], only: Selection?) -> List<Precinct> {
+  // The filter is the one for this selection, on this table's columns.
+  claim before RowFilter.admit(filter, _) {
+    any Columns.find(names, _, _) returned _ {
+      only is some(selection) and filter.follows(names, selection)
+    }
+  }
+
+  // With a selection, just the rows that the filter admits are checked and become precincts.
+  claim before Columns.read(_, row, _) {
+    only is none or last RowFilter.admit(_, row) returned true
+  }
+
+  claim after RowFilter.admit(_, row) returned true { Columns.read(_, row, _) called }
+  claim if succeeds and only is not none { RowFilter.check_all_matched returned _ }
+  claim if succeeds {
+    Columns.read.calls.map(call => call.result) == result.map(each => some(each))
+  }
+
   // `named_reader` would refuse a repeated name even among the columns that aren't used.
   var reader = csv.reader(text, ',')
   if not reader.next() { fail Problem.no_column("size") }
@@ -60,6 +82,12 @@ fn read_precincts(text: Str, sent: [Text], only: Selection?) -> List<Precinct> {
 
   var precincts = List<Precinct>()
   while reader.next() {
+    invariant if only is some(selection) {
+      filter is some(rows) and rows.follows(names, selection)
+    } else {
+      filter is none
+    }
+
     if reader.row.size != names.size {
       fail csv.ParseError { line: reader.line, kind: :wrong_cell_count }
     }
@@ -116,11 +144,29 @@ pub proof fn turnout_is_hidden(columns: Columns, one: [Text], other: [Text], lin
   }
 }
 
+// Where a row stands in the file changes nothing but its line, so cutting out other rows doesn't.
+pub proof fn line_is_only_a_label(columns: Columns, row: [Text], line: Size, other_line: Size) {
+  claim if columns.read(row, line) returns a and columns.read(row, other_line) returns b {
+    a.line == line and b == Precinct { ..a, line: other_line }
+  }
+}
+
 // Picks out a selection's rows. `place` is its column, and `unmatched` has the values that no row
 // has had so far.
 type RowFilter { column: Text, place: Size, values: Set<Text>, unmatched: Set<Text> }
 
+spec fn RowFilter.follows(self, names: [Text], only: Selection) -> Bool {
+  @place < names.size
+    and names[@place] == column_key(only.column)
+    and names[@place] != "turnout"
+    and every value: Text { @values.has(value) == only.values.has(value) }
+}
+
 fn RowFilter.new(names: [Text], only: Selection) -> RowFilter {
+  claim if succeeds {
+    result.follows(names, only) and result.unmatched == result.values
+  }
+
   if column_key(only.column) == "turnout" { fail Problem.turnout_selected }
   place = find_typed_column(names, only.column)
   values = Set.of(only.values)
@@ -129,6 +175,13 @@ fn RowFilter.new(names: [Text], only: Selection) -> RowFilter {
 
 // Returns whether the row is kept.
 fn RowFilter.admit(edit self, row: [Text]) -> Bool {
+  // Only the cell in that column has a say, and it marks off only its own value.
+  claim result == @values.has(row[@place].trim())
+  claim @place == old @place and identical(@values, old @values)
+  claim every value: Text {
+    @unmatched.has(value) == ((old @unmatched).has(value) and value != row[@place].trim())
+  }
+
   cell = row[@place].trim()
   @unmatched.swap_remove(cell)
   @values.has(cell)
@@ -136,6 +189,8 @@ fn RowFilter.admit(edit self, row: [Text]) -> Bool {
 
 // A typing slip in one value would otherwise drop its precincts unnoticed.
 fn RowFilter.check_all_matched(self) {
+  claim succeeds == @unmatched.is_empty()
+
   if @unmatched.is_empty() { return }
   fail Problem.unmatched_values(@column, @values.keys().filter(value => @unmatched.has(value)))
 }

@@ -18,18 +18,26 @@ pub fn render(
 ) -> Text {
   require not candidates.is_empty()
 
+  // A report on part of the table says so, straight after its summary.
+  claim if only is not none {
+    any Layout.summary(_, _) returned summary { result.starts_with("{summary}Only where ") }
+  }
+
   Ranking { compared, excluded } = Ranking.of(results)
   layout = Layout { candidates, sent, places: places_needed(election, compared) }
-  var sections: List<Text> = [
-    layout.summary(election) + coverage(only),
-    layout.comparison(compared),
-  ]
+  heading = layout.summary(election) + coverage(only)
+  spec first = heading
+  var sections: List<Text> = [heading, layout.comparison(compared)]
   if not excluded.is_empty() { sections.push(layout.exclusions(excluded)) }
   for scheme in compared {
+    invariant sections.size > 1 and sections[0] == first
+
     sections.push(layout.exposures(scheme))
     if scheme.detail is some(detail) { sections.push(layout.detail(scheme.name, detail)) }
   }
 
+  prove sections.size > 1 and sections[0] == first
+  prove sections.join("\n").starts_with(first)
   sections.join("\n")
 }
 
@@ -66,6 +74,8 @@ fn Layout.summary(self, election: Election) -> Text {
 }
 
 fn coverage(only: Selection?) -> Text {
+  claim if only is none { result == "" } else { result.starts_with("Only where ") }
+
   selection = only else return ""
   condition = "{selection.column} is {selection.values.join(" or ")}"
   "Only where {printf.replace_control_chars(condition)}\n"

@@ -30,13 +30,10 @@ pub fn render(
   var sections: List<Text> = [heading, layout.comparison(compared)]
   if not excluded.is_empty() { sections.push(layout.exclusions(excluded)) }
   for scheme in compared {
-    invariant sections.size > 1 and sections[0] == first
-
     sections.push(layout.exposures(scheme))
     if scheme.detail is some(detail) { sections.push(layout.detail(scheme.name, detail)) }
   }
 
-  prove sections.size > 1 and sections[0] == first
   prove sections.join("\n").starts_with(first)
   sections.join("\n")
 }

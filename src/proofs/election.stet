@@ -19,6 +19,8 @@ proof fn first_groups_keep_sums(election: Election, value: fn(Int) -> Int, count
 
   if groups.last() is some(last) {
     first_groups_keep_sums(election, value, count - 1)
+
+    // The sizes rise, so no other group has the last one's size.
     weight_is_alone(election.groups, count - 1)
 
     // The last group's weight is the turnouts of just the precincts that it adds.

@@ -69,6 +69,31 @@ kind, it adds a table like this. `Line` is the table's line on which the precinc
     6      South      77.60    0.00    0.00     77.60
     Total            852.60  687.50  827.65  2,367.75
 
+## A race that covers only part of the table
+
+`--only district=North,South` keeps the precincts whose cell in that column is one of those values,
+in the table's order. The amounts and the ranking are those of a table that holds just these rows,
+and the report's second line says what was kept:
+
+    tmp/main -p examples/precincts.csv -c Ann,Bo,Cy -t 10s --only district=North,South \
+      --by-precinct examples/by-precinct/next-precinct.sh
+
+    3 candidates, 4 precincts, 1,680.25 ballots expected
+    Only where district is North or South
+
+    Spread in first position, fairest scheme first
+    Scheme                                               Best-placed  Worst-placed  Spread  Of ballots  Widest at any position
+    examples/by-precinct/next-precinct.sh (by precinct)  Ann          Bo            646.20      38.46%                  646.20
+
+- **The column's name** comes before the first `=`, and may be in any case. It needn't be in `--send`.
+  It can't be `turnout`, since the forecast would then decide what the schemes are sent.
+- **Values and cells** are trimmed and then compared exactly, so `north` isn't `North`, and `01`
+  isn't `1`.
+- **A row that's left out** still has to be well-formed, with the right number of cells, but its
+  size, turnout and sent cells aren't checked. Line numbers are always the file's own.
+- **It exits with 2,** before any scheme starts, if there's no `=`, if the name or a value is blank,
+  if the table has no such column or two, or if a value matches no precinct. That value is named.
+
 ## Writing a scheme
 
 A scheme is an executable file, and runs with your rights. Its one argument is the number of
@@ -95,7 +120,14 @@ These hold for both kinds of scheme.
   `--jobs` if it's given, `--detail` and the table with its sent columns, all unchanged. Nothing else
   starts a program.
 
-**The precincts,** from the rows that were read out of the table:
+**`--only`,** once it's been parsed:
+- Every precinct in the run comes from a row whose trimmed cell in that column is one of the values.
+  Each row that's found to match becomes one precinct, in order, and no other row's size, turnout or
+  sent cells are checked. That column is never the turnout's.
+- A row gives the same size, turnout and sent cells on whatever line it stands.
+- If the option is given, the report says `Only where` straight after its summary.
+
+**The precincts,** from the rows that were read out of the table and kept:
 - Every precinct's turnout is counted once, under its own size.
 - What an ordinary scheme is sent has each of the table's sizes once, from the smallest up, and no
   others. A by-precinct scheme's input has just a line for each precinct, in order, with its size
@@ -143,6 +175,9 @@ These hold for both kinds of scheme.
 
 - Reading the command line and the table, including finding the sent columns by name, and each
   precinct's line.
+- That `--only` looks at every row and refuses a value that matches none, and the name and values
+  in the `Only where` line. Whole reports are compared with those for tables that are cut down by
+  hand, one of them from a million rows.
 - Running the processes: that each scheme's program is started and sent its input, that its outcome
   is paired with its name, waiting for a turn, enforcing the time limit, the log, and leaving
   nothing running. The scripts in test/ try real processes, a log that isn't being read, a

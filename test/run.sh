@@ -53,6 +53,12 @@ expect_line out 'next-district.sh \(by precinct\) +Ann +Cy +293.90 +12.42% +293.
 expect_line out 'next-precinct.sh \(by precinct\) +Ann +Bo +1,178.50 +49.78% +1,178.50$'
 expect_line out '^5 +East +0.00 +687.50 +0.00 +687.50$'
 
+expect_exit 0 "$PROGRAM" -p "$examples/precincts.csv" -c Ann,Bo,Cy -t 60s \
+  --only district=North,South --by-precinct "$turns/next-precinct.sh"
+expect_line out '^3 candidates, 4 precincts, 1,680.25 ballots expected$'
+expect_line out '^Only where district is North or South$'
+expect_line out 'next-precinct.sh \(by precinct\) +Ann +Bo +646.20 +38.46% +646.20$'
+
 # Checks the order that an example gives each precinct, as in BCA, for the candidates A, B and C.
 expect_orders() {
   orders=$(printf "$2" | "$turns/$1" 3 | awk '

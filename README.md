@@ -113,37 +113,35 @@ reads, or read everything first.
 
 ## What's proved
 
-These hold for both kinds of scheme.
+These hold for both kinds of scheme. The proofs begin once the options and the table's rows have been
+read. Of the printed report, they cover only the `Only where` line.
 
-**The options and the table,** once they've been parsed:
-- The loop that watches the schemes gets the schemes and their kinds, the candidates, the time limit,
+**The options and the table:**
+- The code that watches the schemes gets their paths and kinds, the candidates, the time limit,
   `--jobs` if it's given, `--detail` and the table with its sent columns, all unchanged. Nothing else
   starts a program.
 
-**`--only`,** once it's been parsed:
+**`--only`:**
 - Every precinct in the run comes from a row whose trimmed cell in that column is one of the values.
-  Each row that's found to match becomes one precinct, in order, and no other row's size, turnout or
-  sent cells are checked. That column is never the turnout's.
+  A row that's found to match is never dropped. That it's kept just once is only tested.
+- That column is never the turnout's.
 - A row gives the same size, turnout and sent cells on whatever line it stands.
 - If the option is given, the report says `Only where` straight after its summary.
 
-**The precincts,** from the rows that were read out of the table and kept:
+**The precincts in the run:**
 - Every precinct's turnout is counted once, under its own size.
-- What an ordinary scheme is sent has each of the table's sizes once, from the smallest up, and no
-  others. A by-precinct scheme's input has just a line for each precinct, in order, with its size
-  and its sent cells.
+- An ordinary scheme's input has each of their sizes once, from the smallest up, and no others. A
+  by-precinct scheme's has just a line for each precinct, in order, with its size and its sent cells.
 - The turnout's column is never among the sent ones, and a row's turnout has no say in its size or
   its sent cells. Precincts that differ only in their turnouts give a scheme the same input.
 - No sent cell holds a tab, CR or newline.
 
 **A scheme's verdict,** from the bytes that it printed and the way that its process ended:
-- It's merged exactly when it exited with 0, left nothing running, and printed just what "Writing a
-  scheme" asks for, with every line and column adding up. So a sound scheme is never excluded for
-  its output. An excluded one has no numbers to report. src/soundness.stet and
-  src/output_format.stet define sound output.
-- Each exposure in a merged scheme is the sum, over the sizes, of the count that it printed for that
-  candidate and position, times the turnouts at that size. For a by-precinct scheme it's the sum,
-  over the precincts, of that count times the precinct's own turnout.
+- It's accepted exactly when it exited with 0, left nothing running, and printed sound output. That
+  means just what "Writing a scheme" asks for, with every line and column adding up, as defined in
+  src/soundness.stet and src/output_format.stet. Otherwise it's excluded, with no numbers to report.
+- Each exposure is the sum, over the precincts, of the scheme's count for that candidate and position
+  times the precinct's turnout. An ordinary scheme's count is the one for the precinct's size.
 - So a scheme that gives each precinct the counts that it gives that size has the same exposures
   either way.
 - Each amount in the detail is the scheme's first-position count for that precinct, times its
@@ -151,37 +149,42 @@ These hold for both kinds of scheme.
 - Each candidate's exposures add up to the expected ballots, and so do each position's.
 - A scheme is only stopped before its time limit if nothing that it might still print could make it
   sound. The fault that stopped it is then the reason, however it ends.
-- Judging a scheme can't crash the simulator, whatever it prints, short of 2^63 lines.
+- Checking a scheme's output can't crash the simulator, whatever it prints, short of 2^63 lines.
+  That logging and reporting the verdict don't crash it is only tested.
 
-**Order and timing:**
+**Order and timing.** Stet's process library feeds the schemes, reads them and enforces the time
+limit. What's proved is how the simulator uses it:
 - Recording one scheme's output or exit changes nothing for another, and recording two schemes' in
   either order gives the same results.
-- It makes no difference where the pipe splits a scheme's output, even to the reason for a fault.
-- Each piece of output and each exit that the process library reports is recorded under that
-  scheme's number, and nothing else is. That it's recorded just once is only tested.
-- The process library is given the whole time limit for each process, and is only told to stop one
-  sooner for a fault in its output.
-- The loop that watches the schemes never prints, writes to the log or reads a file, and calls on
-  the process library to attend to them between any two starts.
+- A scheme's output may arrive in pieces of any size, and its verdict and reason are the same.
+- Each piece of output and each exit that the library reports is recorded for that scheme, and
+  nothing else is. That it's recorded just once is only tested.
+- The library is given the whole time limit for each scheme, and is only told to stop one sooner for
+  a fault in its output.
+- The code that watches the schemes never prints, writes to the log or reads a file. Between starting
+  one scheme and the next, it asks the library to attend to those that are running.
 
-**The ranking,** up to the point where it's turned into text:
+**The ranking,** of the verdicts that it's given:
 - A spread is the real gap between the candidates with the most and the least exposure, and those
   candidates are found with all their ties, each once.
-- Every scheme is listed once, with its own outcome and spreads. Compared ones are in order of their
-  spread in first position, then their widest spread, then their name. Excluded ones are by name.
-- Schemes with different names get the same ranking in whatever order their results are given.
+- Each scheme is listed once, with its own verdict and spreads. That every scheme's verdict reaches
+  the ranking, unchanged and under the right name, is only tested.
+- Compared schemes are in order of their spread in first position, then their widest spread, then
+  their name. Excluded ones are by name.
+- Schemes with different names get the same ranking in whatever order their verdicts are given.
 
 ## What's only tested
 
-- Reading the command line and the table, including finding the sent columns by name, and each
-  precinct's line.
-- That `--only` looks at every row and refuses a value that matches none, and the name and values
-  in the `Only where` line. Whole reports are compared with those for tables that are cut down by
-  hand, one of them from a million rows.
-- Running the processes: that each scheme's program is started and sent its input, that its outcome
-  is paired with its name, waiting for a turn, enforcing the time limit, the log, and leaving
-  nothing running. The scripts in test/ try real processes, a log that isn't being read, a
-  million precincts, and 180,000 with by-precinct schemes and `--detail`.
+- Reading the command line and the table: finding the columns by name, and that each row that's kept
+  becomes one precinct, in order, with the right size, turnout and line.
+- That `--only` looks at every row, doesn't check the size, turnout or sent cells of one that's left
+  out, refuses a value that matches none, and has the right name and values in its `Only where` line.
+  Whole reports are compared with those for tables that are cut down by hand, one of them from a
+  million rows.
+- Running the processes: that each scheme's program is started and sent its input, waiting for a
+  turn, enforcing the time limit, the log, and leaving nothing running. The scripts in test/ try real
+  processes, a log that isn't being read, a million precincts, and 180,000 with by-precinct schemes
+  and `--detail`.
 - The example schemes.
 - That an excluded scheme's reason describes what went wrong, and its wording. Only the check that
   finds a broken total is proved to name a line or column that's wrong, with its real sum.

@@ -178,6 +178,26 @@ test "one file may be run both ways, and both are in one ranking" with scenarios
   })
 }
 
+test "a scheme straight after the value of --by-precinct is refused" with scenarios {
+  with_tool(() => {
+    for path in ["/bin/sh", "/bin/false"] { Exec.register(path, printing("")) }
+    cases = [
+      ("--by-precinct=/bin/sh /bin/false", "/bin/false"),
+      ("--send name --detail --by-precinct /bin/sh /bin/sh", "/bin/sh"),
+      ("--by-precinct fewest.sh next.sh third.sh", "next.sh"),
+    ]
+
+    for (arguments, stray) in cases {
+      ran = run_command("{race} {arguments}")
+      expect ran.exit_code == 2 and ran.stdout == ""
+      expect ran.stderr.contains(stray) and ran.stderr.contains("--by-precinct")
+      expect ran.stderr.contains("Repeat the option, or put ordinary schemes first")
+    }
+
+    expect Exec.calls.is_empty()
+  })
+}
+
 test "a precinct with no turnout is checked too, and is named by its row's line" with scenarios {
   with_tool(() => {
     write_file(

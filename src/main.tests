@@ -198,6 +198,54 @@ test "a scheme straight after the value of --by-precinct is refused" with scenar
   })
 }
 
+type Argument = ordinary | by_precinct | by_precinct_joined | other_option
+
+const other_options = ["--detail", "-j 2", "--send=name", "--only size=10"]
+
+test "a command line is refused if a scheme's kind is in doubt, and otherwise each has its own" (
+  arguments: [Argument; 4],
+  operands: [Bool; 3],
+) with scenarios {
+  var words = List<Text>(), expected = Set<Text>(), doubtful = List<Text>()
+  for at, argument in arguments {
+    scheme = "s{at}"
+    words.push(match argument {
+      :ordinary => scheme
+      :by_precinct => "--by-precinct {scheme}"
+      :by_precinct_joined => "--by-precinct={scheme}"
+      :other_option => other_options[at]
+    })
+
+    if argument is :by_precinct | :by_precinct_joined { expected.add("{scheme} (by precinct)") }
+    if argument is :ordinary {
+      expected.add(scheme)
+      if at > 0 and arguments[at - 1] is :by_precinct | :by_precinct_joined {
+        doubtful.push(scheme)
+      }
+    }
+  }
+
+  // After `--`, even the option's own name is an ordinary scheme.
+  for at, scheme in ["--by-precinct", "--by-precinct=x", "last"] {
+    if not operands[at] { continue }
+    if not words.has("--") { words.push("--") }
+    words.push(scheme)
+    expected.add(scheme)
+  }
+
+  with_tool(() => {
+    Exec.only_scripts = true
+    ran = run_command("{race} first {words.join(" ")}")
+    if doubtful.first() is some(stray) {
+      expect ran.exit_code == 2 and ran.stderr.contains(stray) and Exec.calls.is_empty()
+    } else {
+      // None of the files exists, so the report lists them all.
+      expect Set.of(section(ran.stdout, "Excluded").map(line => cells_in(line)[0]))
+        == expected.union(Set.of(["first"]))
+    }
+  })
+}
+
 test "a precinct with no turnout is checked too, and is named by its row's line" with scenarios {
   with_tool(() => {
     write_file(

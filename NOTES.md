@@ -66,6 +66,7 @@ These hold for ordinary and by-precinct schemes alike.
   that it had.
 - Candidates' names can't be blank, contain a comma or differ only in case.
 - Any option but `--by-precinct` is refused if it's given twice, even `--detail`.
+- If several schemes come straight after a value of `--by-precinct`, the refusal names the first.
 - A simulator that's suspended, as by Ctrl-Z, leaves its schemes and their clocks running.
 - The report isn't printed until the whole log has been written.
 - If the simulator is stopped by a signal, its schemes are killed and there's no report.

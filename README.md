@@ -36,6 +36,10 @@ An ordinary scheme is asked about each size once. One that's named by `--by-prec
 every precinct, and is called `PATH (by precinct)`. Only that option may be repeated. Both kinds
 share the jobs, the time limit and the ranking, and one file may be run both ways.
 
+The option takes one file. A scheme that comes straight after that file, as with a `*`, is refused,
+so repeat the option, or put the ordinary schemes first. One that follows another option or `--` is
+an ordinary scheme.
+
 Each of these examples gives a precinct one order, which is the list of candidates turned to begin at:
 - **next-precinct.sh:** the next name for each precinct.
 - **next-district.sh:** the next name for each new district, which is the first column in `--send`.

@@ -157,17 +157,40 @@ fn compare_schemes(options: Options) -> u8 {
   if results.any(scheme => scheme.outcome is :excluded(_)) { 1 } else { 0 }
 }
 
-// `reject_repeats` lets a flag be given twice.
-fn is_detail_repeated() -> Bool {
+// Returns the arguments before any `--`. Once `cli.read` has accepted them, one that looks like an
+// option is one, since a value that looks like that has to be joined to its option's name.
+fn option_words() -> List<Text> {
   words = Env.args()
   options_end = words.find_where(word => word == "--") else words.size
-  words[..options_end].count(word => word == "--detail") > 1
+  words[..options_end].map(word => "{word}")
+}
+
+// `reject_repeats` lets a flag be given twice.
+fn is_detail_repeated(words: [Text]) -> Bool { words.count(word => word == "--detail") > 1 }
+
+// Returns the first scheme that comes straight after a value of --by-precinct, as with a `*`.
+fn stray_scheme(words: [Text]) -> Text? {
+  for at, word in words {
+    follows_value = (at >= 1 and words[at - 1].starts_with("--by-precinct="))
+      or (at >= 2 and words[at - 2] == "--by-precinct")
+    if follows_value and not word.starts_with("-") { return word }
+  }
+
+  none
 }
 
 fn main() -> u8 {
   options = cli.read<Options>("rotation", reject_repeats: true) catch e { return cli.report(e) }
-  if is_detail_repeated() {
+  words = option_words()
+  if is_detail_repeated(words) {
     return cli.report(cli.invalid("rotation", "--detail was given twice"))
+  }
+
+  if stray_scheme(words) is some(scheme) {
+    problem: LogLine = "--by-precinct takes one scheme, but {scheme} comes straight after its value"
+    return cli.report(
+      cli.invalid("rotation", "{problem}. Repeat the option, or put ordinary schemes first")
+    )
   }
 
   compare_schemes(options) catch e { io.report(2, "rotation: {system.unquoted_line(e.message)}") }

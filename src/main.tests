@@ -304,7 +304,7 @@ test "only by-precinct schemes are sent other columns, and no turnout changes an
     rows = ["Mill,+10,{turnouts[0]}%, N ", "Dock,3,{turnouts[1]}%,", "Park,10,{turnouts[2]}%,S"]
     write_file("precincts.csv", "name,size,turnout,Ward\n{rows.join("\n")}")
     Exec.register("./a", printing(""))
-    _ = run_command("{race} --send 'ward, NAME' --by-precinct a a")
+    _ = run_command("{race} --send 'ward, NAME' a --by-precinct a")
     expect Exec.stdin_of(0) == "3\n10\n"
     expect Exec.stdin_of(1) == "10\tN\tMill\n3\t\tDock\n10\tS\tPark\n"
   })
@@ -363,7 +363,7 @@ test "both kinds have a detail, whose amounts count toward the decimals" with sc
     write_file("p.csv", "size,turnout,ward\n5,0.5,A\n4,1,A\n5,0.5,B\n")
     Exec.register_once("/bin/sh", printing("2 2\n2 2\n3 2\n2 3\n"))
     Exec.register_once("/bin/sh", printing("3 2\n2 3\n2 2\n2 2\n3 2\n2 3\n"))
-    ran = run_command("-p p.csv -c Ann,Bo -t 5s --send ward --detail --by-precinct /bin/sh /bin/sh")
+    ran = run_command("-p p.csv -c Ann,Bo -t 5s --send ward --by-precinct /bin/sh --detail /bin/sh")
     expect ran.exit_code == 0
     expect ran.stdout == """
       2 candidates, 3 precincts, 9.0 ballots expected
@@ -689,8 +689,12 @@ fn ModelScheme.name(self, number: Int) -> Text {
   if @stride is none { "s{number}" } else { "s{number} (by precinct)" }
 }
 
+// The ordinary schemes come first, since one can't follow a by-precinct scheme.
 fn arguments_for(schemes: [ModelScheme], order: [Int]) -> Text {
-  order.map(i => "{if schemes[i].stride is none { "" } else { "--by-precinct " }}s{i}").join(" ")
+  order
+    .sorted_by(i => schemes[i].stride is not none)
+    .map(i => "{if schemes[i].stride is none { "" } else { "--by-precinct " }}s{i}")
+    .join(" ")
 }
 
 const names = ["Ann", "Bo", "Cy"]

@@ -666,6 +666,63 @@ test "a selection can't forge a line or control the terminal" with scenarios {
   })
 }
 
+// ## Rows that aren't precincts
+
+const town = """
+  precinct,district,size,turnout
+  Mill Road,North,1001,60%
+  Old Town,South,875,80%
+  Dockside,North,400,50%
+
+  """
+
+test "a row of totals is refused before any scheme starts" with scenarios {
+  with_tool(() => {
+    write_file("last.csv", "{town}Total,,2276,65.93%\n")
+    write_file("amid.csv", town.replace("Old", " North SUBTOTALS ,North,1401,57.14%\nOld"))
+    Exec.register("./a", printing(""))
+    for (arguments, line) in [("last.csv", 5), ("amid.csv --only district=North", 3)] {
+      ran = run_command("-c Ann,Bo -t 5s -p {arguments} a")
+      expect ran.exit_code == 2 and ran.stdout == ""
+      expect ran.stderr.contains("line {line}: this looks like a row of totals")
+    }
+
+    expect Exec.calls.is_empty()
+  })
+}
+
+test "rows that --only leaves out do no harm, even one of totals" with scenarios {
+  with_tool(() => {
+    write_file(
+      "precincts.csv",
+      "{town}size,South,9,1\nTurnout,South,9,1\nGrand Total,,2294,66.2%\n",
+    )
+    Exec.register("./a", printing("200 200\n200 200\n501 500\n500 501\n"))
+    ran = run_command("{race} --only district=North a")
+    expect ran.exit_code == 0
+    expect ran.stdout.starts_with("2 candidates, 2 precincts, 800.6 ballots expected\n")
+  })
+}
+
+test "a precinct isn't taken for totals by its size, or by the word elsewhere" with scenarios {
+  with_tool(() => {
+    write_file(
+      "precincts.csv",
+      """
+        precinct,votes,size,turnout
+        Total Eclipse Road,TOTAL,5,1
+        Dockside,TOTAL,4,0.5
+        Old Town,TOTAL,9,1
+
+        """,
+    )
+    Exec.register("./a", printing("2 2\n2 2\n3 2\n2 3\n5 4\n4 5\n"))
+    ran = run_command("{race} a")
+    expect ran.exit_code == 0
+    expect ran.stdout.starts_with("2 candidates, 3 precincts, 16 ballots expected\n")
+  })
+}
+
 // ## A plain model, which lays out every ballot of every precinct
 type Small = Int where 0 <= it <= 9
 type Percent = Int where 0 <= it <= 100

@@ -67,6 +67,9 @@ fn read_precincts(text: Str, sent: [Text], only: Selection?) -> List<Precinct> {
     only is none or last RowFilter.admit(_, row) returned true
   }
 
+  // A row of totals never becomes a precinct.
+  claim before Columns.read(_, row, _) { not is_totals(row) }
+
   claim after RowFilter.admit(_, row) returned true { Columns.read(_, row, _) called }
   claim if succeeds and only is not none { RowFilter.check_all_matched returned _ }
   claim if succeeds {
@@ -103,6 +106,11 @@ fn read_precincts(text: Str, sent: [Text], only: Selection?) -> List<Precinct> {
 }
 
 fn column_key(name: Str) -> Text { name.trim().lower_ascii() }
+
+fn is_totals(row: [Text]) -> Bool {
+  label = row[0].trim().lower_ascii()
+  label.ends_with("total") or label.ends_with("totals")
+}
 
 // The places in a row of the cells that are used.
 type Columns { size: Size, turnout: Size, sent: List<Size> }

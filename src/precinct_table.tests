@@ -198,3 +198,42 @@ test "a selection keeps just its rows, each with its own line, or names what it 
     expect parse(table, [], only) fails :unmatched_values("ward", named) and named == missing
   }
 }
+
+table Label   | text: Str                | means_totals: Bool {
+  blank       | ""                       | false
+  street      | "Total Eclipse Road"     | false
+  adverb      | "Totally"                | false
+  other_word  | "Sum"                    | false
+  total       | "Total"                  | true
+  totals      | "totals"                 | true
+  grand_total | " Grand ToTaL\t"         | true
+  subtotals   | "\"Nörth\nSUBTOTALS\n\"" | true
+}
+
+test "a table is refused at the first row of totals that's kept, and for no other label" (
+  rows: [(Label, Label, Bool); 3],
+  is_selected: Bool,
+) {
+  var table = "Ward total,notes,ward,size,turnout\n", kept = List<Int>(), totals = List<Int>()
+  for (label, notes, is_north) in rows {
+    line = 1 + table.count("\n")
+    table.add("{label.text},{notes.text},{if is_north { "N" } else { "S" }},4,1\n")
+    if is_north or not is_selected {
+      if label.means_totals { totals.push(line) } else { kept.push(line) }
+    }
+  }
+
+  kept.push(1 + table.count("\n"))
+  table.add("Dock,,N,4,1\n")
+  only: Selection? = if is_selected { Selection.parse("ward=N") } else { none }
+  if totals.first() is some(line) {
+    expect refusal(table, only).starts_with("line {line}: this looks like a row of totals")
+  } else {
+    expect parse(table, [], only).precincts.map(precinct => Int(precinct.line)) == kept
+  }
+}
+
+fn refusal(table: Str, only: Selection? = none) -> Text {
+  _ = parse(table, [], only) catch problem { return problem.message() }
+  "it wasn't refused"
+}

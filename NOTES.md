@@ -25,6 +25,7 @@ These hold for ordinary and by-precinct schemes alike.
 9. With `--only`, the amounts and the ranking are the same as for a table that was cut down by hand
    to those precincts.
 10. No precinct is left out without the report saying that it covers only part of the table.
+11. No row that's labeled as totals ever counts as a precinct.
 
 ## Other rules that a user would notice
 - Totals are checked at each size, or for a by-precinct scheme at each precinct, even one with no
@@ -52,6 +53,8 @@ These hold for ordinary and by-precinct schemes alike.
   that are kept. A precinct may have a size of 0, and schemes are asked about it like any other.
 - Column names may be in any order or case, and other columns are ignored. A table with two `size`
   or two `turnout` columns is refused, and so is a row that's longer or shorter than the first.
+- The first row is always taken for the headings, even if its first cell ends in `total`. Any other
+  row's label is trimmed of ASCII whitespace only, as a size is.
 - `--send` is refused if a name is blank or is `turnout`, if the table has no such column or two, or
   if a trimmed cell holds a tab, CR or newline. That's so even if no scheme is run by precinct. It
   may name `size`, or one column twice.

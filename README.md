@@ -21,6 +21,8 @@ The report begins like this, and goes on to a table of exposures for each scheme
 
 - **The precincts** are a CSV table with the columns `size` and `turnout`. A turnout is a share, as
   in `0.625`, or a percentage, as in `62.5%`.
+- **A row of totals is refused,** wherever it stands. That's one whose first cell, trimmed, ends in
+  `total` or `totals` in any case, as `Grand Total` and `Subtotal` do.
 - **An exposure** is in ballots: the sum, over the precincts, of the scheme's count times the turnout.
 - **The time limit** is elapsed time, for each scheme from its own start. One scheme runs for each
   core, unless you set `--jobs`. Schemes that run at once share the processors, and the one thread
@@ -94,7 +96,8 @@ and the report's second line says what was kept:
 - **Values and cells** are trimmed and then compared exactly, so `north` isn't `North`, and `01`
   isn't `1`.
 - **A row that's left out** still has to be well-formed, with the right number of cells, but its
-  size, turnout and sent cells aren't checked. Line numbers are always the file's own.
+  size, turnout and sent cells aren't checked, and it may be a row of totals. Line numbers are
+  always the file's own.
 - **It exits with 2,** before any scheme starts, if there's no `=`, if the name or a value is blank,
   if the table has no such column or two, or if a value matches no precinct. That value is named.
 

@@ -9,6 +9,7 @@ pub type Problem =
   | no_column(Text)
   | bad_size(line: Size)
   | bad_turnout(line: Size)
+  | row_of_totals(line: Size)
   | blank_sent_name
   | turnout_sent
   | ambiguous_name(Text)
@@ -25,6 +26,7 @@ pub fn Problem.message(self) -> Text {
     :bad_size(line) => "line {line}: the size must be a whole number, 0 or more"
     :bad_turnout(line) => "line {line}: the turnout must be from 0 to 1, with up to 6 decimals, "
       + "or from 0% to 100%, with up to 4"
+    :row_of_totals(line) => "line {line}: this looks like a row of totals, and not a precinct"
     :blank_sent_name => "a name in --send is blank"
     :turnout_sent => "the turnout can't be sent, since a scheme that's fitted to the forecast "
       + "would look fairer than it is"
@@ -92,12 +94,15 @@ fn read_precincts(text: Str, sent: [Text], only: Selection?) -> List<Precinct> {
     }
 
     if reader.row.size != names.size {
+      // It's no use mending a row that would then be refused anyway.
+      if only is none and is_totals(reader.row) { fail Problem.row_of_totals(reader.line) }
       fail csv.ParseError { line: reader.line, kind: :wrong_cell_count }
     }
 
     // A spreadsheet saves a blank row as a line of commas.
     if reader.row.all(cell => cell.is_blank()) { continue }
     if edit filter is some(rows) and not rows.admit(reader.row) { continue }
+    if is_totals(reader.row) { fail Problem.row_of_totals(reader.line) }
     precincts.push(columns.read(reader.row, reader.line))
   }
 

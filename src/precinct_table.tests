@@ -44,6 +44,8 @@ test "only the two columns matter, whatever stands around them, and neither may 
   line = 2 + headings.sum(heading => heading.count("\n"))
   if is_ambiguous {
     expect parse(table.take_text()) fails :not_csv(csv.ParseError { kind: :duplicate_column, .. })
+  } else if cells[0].trim().upper_ascii().trim_suffix("S").ends_with("TOTAL") {
+    expect parse(table.take_text()) fails :row_of_totals(named) and named == line
   } else {
     expect parse(table.take_text()) == Election.of([Precinct { size: 10, turnout: 500_000, line }])
   }
@@ -236,4 +238,10 @@ test "a table is refused at the first row of totals that's kept, and for no othe
 fn refusal(table: Str, only: Selection? = none) -> Text {
   _ = parse(table, [], only) catch problem { return problem.message() }
   "it wasn't refused"
+}
+
+test "a row of totals is refused as one, whatever its other cells are" {
+  row = each("Total,\"3,902\",", "Total,3,902,60%", "Total")
+  expect parse("name,size,turnout\n{row}\nDock,4,1\n") fails :row_of_totals(2)
+  expect parse("size,turnout\n4,1\nTotals,1\n") fails :row_of_totals(3)
 }

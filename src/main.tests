@@ -691,6 +691,23 @@ test "a row of totals is refused before any scheme starts" with scenarios {
   })
 }
 
+test "a second row of headings is refused, even if --only would leave it out" with scenarios {
+  with_tool(() => {
+    write_file("twice.csv", town + town)
+    write_file("swapped.csv", "{town}district,precinct, Turnout ,SIZE\nNorth,Farm Lane,80%,97\n")
+    Exec.register("./a", printing(""))
+    for options in ["--only district=North", ""] {
+      for file in ["twice.csv", "swapped.csv"] {
+        ran = run_command("-c Ann,Bo -t 5s -p {file} {options} a")
+        expect ran.exit_code == 2 and ran.stdout == ""
+        expect ran.stderr.contains("line 5: this looks like a second row of headings")
+      }
+    }
+
+    expect Exec.calls.is_empty()
+  })
+}
+
 test "rows that --only leaves out do no harm, even one of totals" with scenarios {
   with_tool(() => {
     write_file(

@@ -69,8 +69,9 @@ fn read_precincts(text: Str, sent: [Text], only: Selection?) -> List<Precinct> {
     only is none or last RowFilter.admit(_, row) returned true
   }
 
-  // A row of totals never becomes a precinct.
-  claim before Columns.read(_, row, _) { not is_totals(row) }
+  // No row of totals or headings becomes a precinct, and the filter can't hide one of headings.
+  claim before Columns.read(_, row, _) { not is_totals(row) and not is_headings(row) }
+  claim before RowFilter.admit(_, row) { not is_headings(row) }
 
   claim after RowFilter.admit(_, row) returned true { Columns.read(_, row, _) called }
   claim if succeeds and only is not none { RowFilter.check_all_matched returned _ }
@@ -111,6 +112,13 @@ fn read_precincts(text: Str, sent: [Text], only: Selection?) -> List<Precinct> {
 }
 
 fn column_key(name: Str) -> Text { name.trim().lower_ascii() }
+
+fn is_headings(row: [Text]) -> Bool { has_heading(row, "size") and has_heading(row, "turnout") }
+
+// Where two files were joined, the second one's byte-order mark is left in its first cell.
+fn has_heading(row: [Text], name: Str) -> Bool {
+  row.any(cell => cell.trim_prefix("\u{feff}").trim().equals_no_case_ascii(name))
+}
 
 fn is_totals(row: [Text]) -> Bool {
   label = row[0].trim().lower_ascii()

@@ -245,3 +245,36 @@ test "a row of totals is refused as one, whatever its other cells are" {
   expect parse("name,size,turnout\n{row}\nDock,4,1\n") fails :row_of_totals(2)
   expect parse("size,turnout\n4,1\nTotals,1\n") fails :row_of_totals(3)
 }
+
+table Cell     | text: Str {
+  size         | "size"
+  odd_size     | " SiZe\t"
+  turnout      | "turnout"
+  odd_turnout  | "TURNOUT "
+  near_size    | "sizes"
+  near_turnout | "2024 turnout"
+  north        | "N"
+  total        | "Total"
+  number       | "1"
+}
+
+test "a row that could head a table is refused as headings anywhere later, and no other is" (
+  cells: [Cell; 5],
+  width: u8,
+  has_byte_order_mark: Bool,
+  place: u8,
+  is_selected: Bool,
+) {
+  kept = cells[..2 + Int(width) % 4]
+  row = "{if has_byte_order_mark { "\u{feff}" } else { "" }}{kept.map(cell => cell.text).join(",")}"
+  could_head = kept.any(cell => cell is :size | :odd_size)
+    and kept.any(cell => cell is :turnout | :odd_turnout)
+
+  var lines: List<Text> = ["name,ward,size,turnout", "Mill,N,4,1", "Dock,S,4,1"]
+  at = 1 + Int(place) % 3
+  lines.insert(at, row)
+  only: Selection? = if is_selected { Selection.parse("ward=N") } else { none }
+  message = refusal(lines.join("\n"), only)
+  expect message.starts_with("line {at + 1}: this looks like a second row of headings")
+    == could_head
+}

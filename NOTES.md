@@ -25,7 +25,7 @@ These hold for ordinary and by-precinct schemes alike.
 9. With `--only`, the amounts and the ranking are the same as for a table that was cut down by hand
    to those precincts.
 10. No precinct is left out without the report saying that it covers only part of the table.
-11. No row that's labeled as totals ever counts as a precinct.
+11. No row of headings, or row that's labeled as totals, ever counts as a precinct.
 
 ## Other rules that a user would notice
 - Totals are checked at each size, or for a by-precinct scheme at each precinct, even one with no
@@ -55,6 +55,7 @@ These hold for ordinary and by-precinct schemes alike.
   or two `turnout` columns is refused, and so is a row that's longer or shorter than the first.
 - The first row is always taken for the headings, even if its first cell ends in `total`. Any other
   row's label is trimmed of ASCII whitespace only, as a size is.
+- A second row of headings is refused as one whatever its length, and even after a byte-order mark.
 - `--send` is refused if a name is blank or is `turnout`, if the table has no such column or two, or
   if a trimmed cell holds a tab, CR or newline. That's so even if no scheme is run by precinct. It
   may name `size`, or one column twice.

@@ -23,6 +23,8 @@ The report begins like this, and goes on to a table of exposures for each scheme
   in `0.625`, or a percentage, as in `62.5%`.
 - **A row of totals is refused,** wherever it stands. That's one whose first cell, trimmed, ends in
   `total` or `totals` in any case, as `Grand Total` and `Subtotal` do.
+- **A second row of headings is refused,** even if `--only` would leave it out. That's any later row
+  with both a `size` cell and a `turnout` cell, as when two tables have been joined.
 - **An exposure** is in ballots: the sum, over the precincts, of the scheme's count times the turnout.
 - **The time limit** is elapsed time, for each scheme from its own start. One scheme runs for each
   core, unless you set `--jobs`. Schemes that run at once share the processors, and the one thread

@@ -10,6 +10,7 @@ pub type Problem =
   | bad_size(line: Size)
   | bad_turnout(line: Size)
   | row_of_totals(line: Size)
+  | second_headings(line: Size)
   | blank_sent_name
   | turnout_sent
   | ambiguous_name(Text)
@@ -27,6 +28,8 @@ pub fn Problem.message(self) -> Text {
     :bad_turnout(line) => "line {line}: the turnout must be from 0 to 1, with up to 6 decimals, "
       + "or from 0% to 100%, with up to 4"
     :row_of_totals(line) => "line {line}: this looks like a row of totals, and not a precinct"
+    :second_headings(line) =>
+      "line {line}: this looks like a second row of headings, as if two tables had been joined"
     :blank_sent_name => "a name in --send is blank"
     :turnout_sent => "the turnout can't be sent, since a scheme that's fitted to the forecast "
       + "would look fairer than it is"
@@ -94,6 +97,7 @@ fn read_precincts(text: Str, sent: [Text], only: Selection?) -> List<Precinct> {
       filter is none
     }
 
+    if is_headings(reader.row) { fail Problem.second_headings(reader.line) }
     if reader.row.size != names.size {
       // It's no use mending a row that would then be refused anyway.
       if only is none and is_totals(reader.row) { fail Problem.row_of_totals(reader.line) }

@@ -44,6 +44,8 @@ test "only the two columns matter, whatever stands around them, and neither may 
   line = 2 + headings.sum(heading => heading.count("\n"))
   if is_ambiguous {
     expect parse(table.take_text()) fails :not_csv(csv.ParseError { kind: :duplicate_column, .. })
+  } else if Set.of(cells.map(cell => column_key(cell))).has_all(Set.of(["size", "turnout"])) {
+    expect parse(table.take_text()) fails :second_headings(named) and named == line
   } else if cells[0].trim().upper_ascii().trim_suffix("S").ends_with("TOTAL") {
     expect parse(table.take_text()) fails :row_of_totals(named) and named == line
   } else {

@@ -59,6 +59,18 @@ test "excluded schemes are named, and none of their numbers appear" with scenari
   })
 }
 
+test "a scheme that overruns its limit while the simulator is suspended has timed out"
+    with scenarios {
+  with_tool(() => {
+    Exec.register("./slow", printing("2 1\n1 2\n5 5\n5 5\n", delay: 5s))
+    process = start_command("-p precincts.csv -c Ann,Bo -t 2s slow")
+    scenarios.wait(500ms)
+    scenarios.main_host().pause(6s)
+    expect process.wait_for_exit(1m) == 1
+    expect section(process.stdout(), "Excluded") == ["slow  it timed out"]
+  })
+}
+
 test "input that can't be used is refused before any scheme starts" with scenarios {
   with_tool(() => {
     write_file("bad.csv", "size,turnout\n5,1\n-5,1\n")

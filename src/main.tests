@@ -71,6 +71,49 @@ test "a scheme that overruns its limit while the simulator is suspended has time
   })
 }
 
+table Answer | output: Str            | code: Int | reason: Str {
+  right      | "2 1\n1 2\n5 5\n5 5\n" | 0         | ""
+  crash      | "2 1\n1 2\n5 5\n5 5\n" | 3         | "it exited with code 3"
+  miscount   | "2 1\n1 2\n5 5\n5 4\n" | 0         | "for size 10, the counts for Bo add up to 9"
+}
+
+test "a scheme times out just if it isn't seen to end within its limit, whatever the pause" (
+  schemes: [(Small, Answer); 3],
+  seconds_before_pause: Small,
+  seconds_paused: Small,
+) with scenarios {
+  // The fractions keep the schemes' ends, the pause and the limit clear of each other.
+  suspended = 1s * seconds_before_pause + 500ms
+  resumed = suspended + 1s * seconds_paused
+  with_tool(() => {
+    var excluded = List<Text>()
+    for i, (seconds, answer) in schemes {
+      ends = 1s * seconds + 200ms
+      Exec.register("./s{i}", printing(answer.output, ends, answer.code))
+      seen = if suspended < ends < resumed { resumed } else { ends }
+      reason = if seen > 6s { "it timed out" } else { answer.reason }
+      if not reason.is_empty() { excluded.push("s{i}  {reason}") }
+    }
+
+    process = start_command("-p precincts.csv -c Ann,Bo -t 6s -j 3 s0 s1 s2")
+    scenarios.wait(suspended)
+    scenarios.main_host().pause(resumed - suspended)
+    expect process.wait_for_exit(1m) == if excluded.is_empty() { 0 } else { 1 }
+    expect section(process.stdout(), "Excluded").map(line => copy line) == excluded
+  })
+}
+
+test "a pause at any point while the schemes start gives none of them extra time" with scenarios {
+  with_tool(() => {
+    Exec.register("./slow", Script { steps: [:sleep(5s), :stdout(Answer.right.output)] })
+    process = start_command("-p precincts.csv -c Ann,Bo -t 2s -j 2 slow slow")
+    scenarios.wait(1ms * each(0..30))
+    scenarios.main_host().pause(6s)
+    expect process.wait_for_exit(1m) == 1
+    expect section(process.stdout(), "Excluded") == ["slow  it timed out", "slow  it timed out"]
+  })
+}
+
 test "input that can't be used is refused before any scheme starts" with scenarios {
   with_tool(() => {
     write_file("bad.csv", "size,turnout\n5,1\n-5,1\n")

@@ -12,9 +12,9 @@ awk 'BEGIN {
   for (i = 0; i < 180000; i++) print "Precinct " i ",D" int(i / 3) "," sizes[i % 3 + 1] ",50%"
 }' > precincts.csv
 
-"$PROGRAM" -p precincts.csv -c Ann,Bo,Cy -t 5m --send district,precinct --detail \
+"$PROGRAM" -p precincts.csv -c Ann,Bo,Cy -t 5m --send district,precinct --detail by-ballot.sh \
   --by-precinct next-precinct.sh --by-precinct next-district.sh --by-precinct fewest-voters.sh \
-  --by-precinct by-ballot.sh by-ballot.sh > out
+  --by-precinct by-ballot.sh > out
 
 expect_line() {
   grep -Eq -- "$1" out || { echo "expected '$1', but got: $(head out)"; exit 1; }

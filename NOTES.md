@@ -26,6 +26,7 @@ These hold for ordinary and by-precinct schemes alike.
    to those precincts.
 10. No precinct is left out without the report saying that it covers only part of the table.
 11. No row of headings, or row that's labeled as totals, ever counts as a precinct.
+12. A scheme that ran past its time limit is never compared.
 
 ## Other rules that a user would notice
 - Totals are checked at each size, or for a by-precinct scheme at each precinct, even one with no
@@ -72,5 +73,7 @@ These hold for ordinary and by-precinct schemes alike.
 - Any option but `--by-precinct` is refused if it's given twice, even `--detail`.
 - If several schemes come straight after a value of `--by-precinct`, the refusal names the first.
 - A simulator that's suspended, as by Ctrl-Z, leaves its schemes and their clocks running.
+- What a scheme is seen to print or exit with after its limit doesn't count, so its reason is "it
+  timed out", unless a fault was seen in time. The log still says how its process really ended.
 - The report isn't printed until the whole log has been written.
 - If the simulator is stopped by a signal, its schemes are killed and there's no report.

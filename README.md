@@ -28,7 +28,9 @@ The report begins like this, and goes on to a table of exposures for each scheme
 - **An exposure** is in ballots: the sum, over the precincts, of the scheme's count times the turnout.
 - **The time limit** is elapsed time, for each scheme from its own start. One scheme runs for each
   core, unless you set `--jobs`. Schemes that run at once share the processors, and the one thread
-  that checks their output, so if a scheme is near its limit, use `--jobs 1`.
+  that checks their output, so if a scheme is near its limit, use `--jobs 1`. Time that the
+  simulator spends suspended, as by Ctrl-Z, counts too. A scheme that hasn't been seen to end within
+  its limit has timed out.
 - **Excluded schemes** are named in the report, with the reason. Each scheme's exit, the end of its
   standard error and any total that failed are logged to standard error.
 - **The exit code** is 0 if every scheme was compared, 1 if any was excluded, 2 if the options or

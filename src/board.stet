@@ -7,7 +7,11 @@ import ./trial { Outcome, Trial, is_right_verdict }
 
 pub type News = printed(List<u8>) | ended(RunResult)
 
-type Slot { trial: Trial, outcome: Outcome? = none }
+type Slot {
+  trial: Trial,
+  deadline: MonotonicTime = MonotonicTime.distant_past(),
+  outcome: Outcome? = none,
+}
 
 // A scheme's number is its place in the plan.
 pub type Board { slots: List<Slot> }
@@ -25,9 +29,21 @@ pub fn Board.new(surveys: [Survey], candidate_count: Size) -> Board {
   Board { slots: surveys.map(survey => Slot { trial: Trial(survey, candidate_count) }) }
 }
 
-pub fn Board.record(edit self, scheme: Size, news: News) {
+pub fn Board.set_deadline(edit self, scheme: Size, deadline: MonotonicTime) {
+  require scheme < @slots.size
+  claim identical(@slots, (old @slots).with_item_at(scheme, Slot {
+    ..(old @slots)[scheme],
+    deadline,
+  }))
+
+  @slots[scheme].deadline = deadline
+}
+
+// `seen` is when the simulator got the news, which after a Ctrl-Z may be long after it happened.
+pub fn Board.record(edit self, scheme: Size, news: News, seen: MonotonicTime) {
   require scheme < @slots.size
   spec before = (old @slots)[scheme].trial
+  spec is_late = seen > (old @slots)[scheme].deadline
 
   // Nothing that a scheme prints can crash the simulator, and take the other schemes with it.
   claim never panics except [count_reader.too_many_lines]
@@ -35,17 +51,27 @@ pub fn Board.record(edit self, scheme: Size, news: News) {
   // One scheme's news changes nothing for any other.
   claim identical(@slots, (old @slots).with_item_at(scheme, @slots[scheme]))
 
+  // No news earns a scheme more time, and what it's seen to print too late counts for nothing.
+  claim @slots[scheme].deadline == (old @slots)[scheme].deadline
+  claim if is_late { identical(@slots[scheme].trial, before) }
+
+  // A scheme that isn't seen to end in time is never compared. It has timed out, unless it had
+  // already been stopped for a fault.
+  claim if is_late and news is :ended(_) {
+    @outcome(scheme) == :excluded(before.fault else :bad_exit(:timed_out))
+  }
+
   // Output is added to what its own scheme has printed. It gives no verdict, and undoes no fault.
   claim if news is :printed(output) {
-    @slots[scheme].trial.printed == before.printed + output
+    (is_late or @slots[scheme].trial.printed == before.printed + output)
       and @slots[scheme].trial.survey() == before.survey()
       and @slots[scheme].trial.candidate_count() == before.candidate_count()
       and @outcome(scheme) == old @outcome(scheme)
       and (before.fault is none or @slots[scheme].trial.fault == before.fault)
   }
 
-  // A scheme that has ended gets the verdict that its output and its exit deserve.
-  claim if news is :ended(ending) {
+  // A scheme that has ended in time gets the verdict that its output and its exit deserve.
+  claim if not is_late and news is :ended(ending) {
     @outcome(scheme) is some(verdict)
       and is_right_verdict(
         verdict,
@@ -62,12 +88,14 @@ pub fn Board.record(edit self, scheme: Size, news: News) {
     @outcome(scheme) == :excluded(fault)
   }
 
-  @slots[scheme].record(news)
+  @slots[scheme].record(news, seen)
 }
 
-fn Slot.record(edit self, news: News) {
+fn Slot.record(edit self, news: News, seen: MonotonicTime) {
+  is_late = seen > @deadline
   match news {
-    :printed(output) => @trial.receive(output)
+    :printed(output) => if not is_late { @trial.receive(output) }
+    :ended(_) if is_late => @outcome = @trial.finish(RunResult { status: :timed_out })
     :ended(ending) => @outcome = @trial.finish(ending)
   }
 }
@@ -99,17 +127,19 @@ pub fn order_is_irrelevant(
   board: Board,
   first: Size,
   first_news: News,
+  first_seen: MonotonicTime,
   second: Size,
   second_news: News,
+  second_seen: MonotonicTime,
 ) -> ProofOnly<Bool> {
   require first != second, first < board.slots.size, second < board.slots.size
   claim result
 
   var in_order = copy board, swapped = copy board
-  in_order.record(first, first_news)
-  in_order.record(second, second_news)
-  swapped.record(second, second_news)
-  swapped.record(first, first_news)
+  in_order.record(first, first_news, first_seen)
+  in_order.record(second, second_news, second_seen)
+  swapped.record(second, second_news, second_seen)
+  swapped.record(first, first_news, first_seen)
   proof_only(identical(in_order, swapped))
 }
 
@@ -119,13 +149,14 @@ pub fn splitting_is_irrelevant(
   scheme: Size,
   first: List<u8>,
   second: List<u8>,
+  seen: MonotonicTime,
 ) -> ProofOnly<Bool> {
   require scheme < board.slots.size
   claim result
 
   var whole = copy board, split = copy board
-  whole.record(scheme, :printed(first + second))
-  split.record(scheme, :printed(first))
-  split.record(scheme, :printed(second))
+  whole.record(scheme, :printed(first + second), seen)
+  split.record(scheme, :printed(first), seen)
+  split.record(scheme, :printed(second), seen)
   proof_only(identical(whole, split))
 }

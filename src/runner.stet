@@ -57,6 +57,23 @@ fn watch_schemes(plan: Plan, election: Election) -> List<Outcome>
     scheme < plan.schemes.size and input == input_for(election, plan.schemes[scheme].kind)
   }
 
+  // A scheme's deadline is its time limit after a moment before it was started, and news of it is
+  // timed once it has arrived. So no pause, wherever it falls, can give a scheme more time.
+  claim before Board.set_deadline(_, _, deadline) {
+    last attend returned now and deadline == now + plan.time_limit
+  }
+
+  claim before start(_, _) {
+    after attend returned _ { Board.set_deadline called }
+  }
+
+  claim before Board.set_deadline(_, scheme, _) {
+    Children<Size>.add(_, scheme, _, _, _) never called
+  }
+
+  claim before Board.record(_, _, _, seen) { last attend returned seen }
+  claim never uses Children.wait except [attend]
+
   // Nothing else cuts a scheme's time short, or holds up its output.
   claim never uses Children.set_time_limit
   claim never uses Children.pause
@@ -84,7 +101,9 @@ fn watch_schemes(plan: Plan, election: Election) -> List<Outcome>
 
   // A process is filed under the number of the scheme that it was started for.
   claim before Children<Size>.add(_, scheme, _, _, _) {
-    last start(path, _) returned _ and path == plan.schemes[scheme].path
+    last start(path, _) returned _
+      and path == plan.schemes[scheme].path
+      and last Board.set_deadline(_, scheme, _) returned _
   }
 
   // What's returned for a scheme is the board's verdict on it.
@@ -94,17 +113,17 @@ fn watch_schemes(plan: Plan, election: Election) -> List<Outcome>
   claim before Children<Size>.stop(_, stopped) { last Board.has_fault(_, stopped) returned true }
 
   // The board is only told what a process has just done, and under that scheme's number.
-  claim before Board.record(_, scheme, news) {
+  claim before Board.record(_, scheme, news, _) {
     last Children<Size>.next(_) returned event and is_news_of(event, scheme, news)
   }
 
   // No output and no exit is kept from the board.
   claim after Children<Size>.next(_) returned some(:output(scheme, output)) {
-    Board.record(_, scheme, :printed(output)) called
+    Board.record(_, scheme, :printed(output), _) called
   }
 
   claim after Children<Size>.next(_) returned some(:exited(scheme, ending)) {
-    Board.record(_, scheme, :ended(ending)) called
+    Board.record(_, scheme, :ended(ending), _) called
   }
 
   // Both inputs are made before any scheme's clock starts.
@@ -124,9 +143,11 @@ fn watch_schemes(plan: Plan, election: Election) -> List<Outcome>
     // This comes before the start, since it wouldn't look at the running schemes if a start that
     // failed had left an event.
     has_room = started < plan.schemes.size and started - ended < jobs
-    tasks.limit_waits(if has_room { pause_before_start } else { forever }, () => processes.wait())
+    now = attend(edit processes, if has_room { pause_before_start } else { forever })
 
     if has_room {
+      // The library stops a scheme at its limit, but takes any exit that it finds to be in time.
+      board.set_deadline(started, now + plan.time_limit)
       child = start(plan.schemes[started].path, plan.candidates.size)
 
       // If the other schemes have used up the open files or processes, this one waits for a turn.
@@ -146,11 +167,11 @@ fn watch_schemes(plan: Plan, election: Election) -> List<Outcome>
     while processes.next() is some(event) {
       match take event {
         :output(scheme, output) => {
-          board.record(scheme, :printed(output))
+          board.record(scheme, :printed(output), now)
           if board.has_fault(scheme) { processes.stop(scheme) }
         }
         :exited(scheme, ending) => {
-          board.record(scheme, :ended(ending))
+          board.record(scheme, :ended(ending), now)
           exit_log.add(log_entry(plan, scheme, ending, outcome_of(board, scheme)))
           ended += 1
         }
@@ -160,6 +181,15 @@ fn watch_schemes(plan: Plan, election: Election) -> List<Outcome>
   }
 
   List.filled_by(plan.schemes.size, scheme => outcome_of(board, scheme))
+}
+
+// Feeds and reads the schemes until there's news, or for `longest`. Returns the time afterward.
+fn attend(edit processes: Children<Size>, longest: Duration) -> MonotonicTime {
+  claim last Clock.monotonic returned result
+  claim after Children<Size>.wait returned _ { Clock.monotonic called }
+
+  tasks.limit_waits(longest, () => processes.wait())
+  Clock.monotonic()
 }
 
 spec fn is_news_of(event: children.Event<Size>?, scheme: Size, news: News) -> Bool {
@@ -180,8 +210,8 @@ fn start(path: Str, candidate_count: Size) -> exec.StartResult {
   exec.start(exec.any_program(program, ["{candidate_count}"]), options)
 }
 
-// Starts the scheme's clock and sends it its input. One that couldn't be started gets an `exited`
-// event like any other.
+// Has the library time the scheme and send it its input. One that couldn't be started gets an
+// `exited` event like any other.
 fn supervise(
   edit processes: Children<Size>,
   scheme: Size,

@@ -143,6 +143,21 @@ expect_line out '^roomy +Ann +Bo +1.0 '
 expect_line out '^overdue +it timed out$'
 [ "$(grep -c 'scheme ended' err)" = 102 ]
 
+# The simulator is suspended, as by Ctrl-Z, and a scheme overruns its limit and ends meanwhile. One
+# that was seen to end before the pause is still compared, and so is one that starts after it.
+scheme oversleeps "touch asleep; sleep 4; $counts"
+"$PROGRAM" $race -t 3s -j 1 yes oversleeps ./yes > out 2> err &
+simulator=$!
+eventually test -e asleep
+kill -STOP "$simulator"
+sleep 6
+kill -CONT "$simulator"
+code=0
+wait "$simulator" || code=$?
+[ "$code" = 1 ]
+expect_line out '^oversleeps +it timed out$'
+[ "$(grep -c '^Exposure under' out)" = 2 ]
+
 # Cells reach a scheme byte for byte, so two names that aren't UTF-8 stay different.
 printf 'size,turnout,ward\n3,1,\304\n10,1,\326\n' > latin.csv
 scheme saves-input "cat > input; $counts"

@@ -82,6 +82,23 @@ test "a scheme that the others have left no room for waits, and fewer then run a
   expect 27s <= Clock.monotonic() - began < 28s
 }
 
+test "the run goes on four at a time once a scheme whose file was busy has started" {
+  Exec.register("./a", sound_after(1s))
+  began = Clock.monotonic()
+
+  // The second scheme's file is open for writing when its turn comes.
+  (outcomes, _) = tasks.all(
+    () => run(List.filled(12, "a"), jobs: 4),
+    () => {
+      while Exec.calls.is_empty() { _ = tasks.sleep(1ms) }
+      Exec.spawn.answer_next(:failed(:busy))
+    },
+  )
+
+  expect outcomes.all(outcome => outcome is :merged(_, _))
+  expect 4s <= Clock.monotonic() - began < 5s
+}
+
 test "a scheme that can't be started even by itself is excluded, and the next still runs" {
   Exec.register("./a", sound_after(1s))
   Exec.spawn.answer_next(:failed(:too_many))

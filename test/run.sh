@@ -132,6 +132,17 @@ expect_exit 0 "$PROGRAM" $race -t 60s -j 2 ping pong
   expect_exit 0 "$PROGRAM" $race -t 60s -j 100 $(seq 100 | sed 's/.*/yes/')
 )
 
+# The second scheme's file stays open for writing. It's excluded, and the next two still run at once.
+scheme copying "$counts"
+scheme lingers "sleep 0.5; $counts"
+rm pinged ponged
+exec 3>> copying
+expect_exit 1 "$PROGRAM" $race -t 10s -j 2 lingers copying ping pong
+exec 3>&-
+expect_line out "^copying +it couldn't be started: it's busy"
+expect_line out '^ping +Ann +Bo +1.0 '
+expect_line out '^pong +Ann +Bo +1.0 '
+
 # Nobody reads the log for a while, as under a pager, and the noisy schemes fill its pipe. The time
 # limit is still kept, and a scheme that prints more than a pipe holds still finishes within it.
 scheme noisy "printf '%01000d' 0 >&2; $counts"

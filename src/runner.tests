@@ -99,6 +99,34 @@ test "the run goes on four at a time once a scheme whose file was busy has start
   expect 4s <= Clock.monotonic() - began < 5s
 }
 
+type Few = Int where 1 <= it <= 5
+
+test "however starts are held up, all the jobs are used afterward if nothing has run out" (
+  lengths: [Few; 4],
+  jobs: Few,
+  first_held: Few,
+  refusals: Few,
+) {
+  var paths = List<Text>()
+  for at, length in lengths {
+    Exec.register("./short{at}", sound_after(200ms * length))
+    paths.push("short{at}")
+  }
+
+  Exec.register("./long", sound_after(9s))
+  _ = tasks.all(
+    () => run(paths + List.filled(jobs + refusals + 1, "long"), jobs),
+    () => {
+      while Exec.calls.size < first_held - 1 { _ = tasks.sleep(1ms) }
+      for _ in 0..refusals { Exec.spawn.answer_next(:failed(:busy)) }
+
+      // By then the short schemes have all ended, and no long one has.
+      _ = tasks.sleep(5s)
+      expect Exec.calls.count(call => call[0] == "./long") == jobs
+    },
+  )
+}
+
 test "a scheme that can't be started even by itself is excluded, and the next still runs" {
   Exec.register("./a", sound_after(1s))
   Exec.spawn.answer_next(:failed(:too_many))

@@ -44,6 +44,8 @@ These hold for ordinary and by-precinct schemes alike.
   name is a file in the current folder, and isn't looked up in PATH.
 - The ordinary schemes start first, and then the by-precinct ones, each in the order given.
 - If the running schemes have used up the open files or processes, fewer are run at once.
+- A scheme whose file is open for writing is tried again each time that another ends, and those
+  after it wait. It's excluded as busy once no other is running. Then the run goes on as before.
 - Schemes are ranked by their spread in first position, then by their widest spread, then by name.
   Excluded ones are listed by name.
 - Amounts are never rounded, and all have the fewest decimals that show every one exactly, including

@@ -2,7 +2,9 @@
 import children { Children }
 import exec { RunResult }
 import queue { Queue }
+import system
 import tasks
+import unix { FileInfo }
 import ./board { Board, News }
 import ./election { Election }
 import ./exit_log
@@ -48,7 +50,7 @@ pub fn run_schemes(plan: Plan, election: Election) -> List<Outcome> {
 // The schemes' clocks keep running while this is held up, so it mustn't print, write to the log or
 // read a file, any of which may block.
 fn watch_schemes(plan: Plan, election: Election) -> List<Outcome>
-    uses programs, exec.any_program, tasks, Clock.monotonic, exit_log.Entries {
+    uses programs, exec.any_program, tasks, Clock.monotonic, FileInfo.take_cause, exit_log.Entries {
   claim result.size == plan.schemes.size
 
   // Every scheme gets the whole time limit, and the input for its own kind.
@@ -138,11 +140,11 @@ fn watch_schemes(plan: Plan, election: Election) -> List<Outcome>
 
   var board = Board(surveys, plan.candidates.size)
   var processes = Children<Size>.new(max_queued_bytes: max(sizes.size, precincts.size))
-  var started = 0, ended = 0, jobs = plan.jobs
+  var started = 0, ended = 0, jobs = plan.jobs, awaits_exit = false
   while ended < plan.schemes.size {
     // This comes before the start, since it wouldn't look at the running schemes if a start that
     // failed had left an event.
-    has_room = started < plan.schemes.size and started - ended < jobs
+    has_room = started < plan.schemes.size and started - ended < jobs and not awaits_exit
     now = attend(edit processes, if has_room { pause_before_start } else { forever })
 
     if has_room {
@@ -150,9 +152,11 @@ fn watch_schemes(plan: Plan, election: Election) -> List<Outcome>
       board.set_deadline(started, now + plan.time_limit)
       child = start(plan.schemes[started].path, plan.candidates.size)
 
-      // If the other schemes have used up the open files or processes, this one waits for a turn.
-      if child is :failed(:too_many | :busy) and started > ended {
-        jobs = started - ended
+      // If its file is busy or the other schemes have left no room, this one is tried again once
+      // one of them has ended. Only a lack of room has any bearing on the rest of the run.
+      if child is :failed(failure) and failure is :too_many | :busy and started > ended {
+        awaits_exit = true
+        if is_out_of_room(failure) { jobs = started - ended }
       } else {
         input = match plan.schemes[started].kind {
           :by_size => sizes
@@ -174,6 +178,7 @@ fn watch_schemes(plan: Plan, election: Election) -> List<Outcome>
           board.record(scheme, :ended(ending), now)
           exit_log.add(log_entry(plan, scheme, ending, outcome_of(board, scheme)))
           ended += 1
+          awaits_exit = false
         }
         :error(_, _) | :writable(_) => {}
       }
@@ -208,6 +213,12 @@ fn start(path: Str, candidate_count: Size) -> exec.StartResult {
   program: Text = if path.contains("/") { path } else { "./{path}" }
   options = exec.Start { input: :pipe, output: :pipe, error: :pipe, group: process_tree }
   exec.start(exec.any_program(program, ["{candidate_count}"]), options)
+}
+
+// Returns whether the start that just failed did so for want of open files or processes. `:busy` is
+// the answer both when there's no process to spare and when the file is open for writing.
+fn is_out_of_room(failure: system.FsError) -> Bool {
+  failure is :too_many or FileInfo.take_cause(failure)?.name() == "EAGAIN"
 }
 
 // Has the library time the scheme and send it its input. One that couldn't be started gets an

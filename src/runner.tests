@@ -1,11 +1,17 @@
 import exec { FakeExec, FakeStreams, Script, Scripts }
-import system { FakeLog }
+import system { FakeDisk, FakeLog }
 import tasks
+import unix { SystemError }
 import ./precinct_table
 
 with Exec, Scripts = FakeExec.new(), Net = FakeStreams.new(), Log = FakeLog.new()
+with FileInfo = FakeDisk.new()
 
 const sound = "2 1\n1 2\n4 6\n6 4\n"
+
+// What the system says when it has no process to spare, and when a program is open for writing.
+const eagain = SystemError { number: 11 }
+const etxtbsy = SystemError { number: 26 }
 
 fn ordinary(paths: [Text]) -> List<Scheme> { paths.map(path => Scheme { path, kind: :by_size }) }
 
@@ -75,6 +81,7 @@ test "a scheme that the others have left no room for waits, and fewer then run a
     () => {
       _ = tasks.sleep(1s)
       Exec.spawn.answer_next(each(:failed(:too_many), :failed(:busy)))
+      FileInfo.take_cause.answer_next(eagain)
     },
   )
 
@@ -92,6 +99,7 @@ test "the run goes on four at a time once a scheme whose file was busy has start
     () => {
       while Exec.calls.is_empty() { _ = tasks.sleep(1ms) }
       Exec.spawn.answer_next(:failed(:busy))
+      FileInfo.take_cause.answer_next(etxtbsy)
     },
   )
 

@@ -72,8 +72,8 @@ fn read_precincts(text: Str, sent: [Text], only: Selection?) -> List<Precinct> {
     only is none or last RowFilter.admit(_, row) returned true
   }
 
-  // No row of totals or headings becomes a precinct, and the filter can't hide one of headings.
-  claim before Columns.read(_, row, _) { not is_totals(row) and not is_headings(row) }
+  // No row of headings becomes a precinct, and the filter can't hide one.
+  claim before Columns.read(_, row, _) { not is_headings(row) }
   claim before RowFilter.admit(_, row) { not is_headings(row) }
 
   claim after RowFilter.admit(_, row) returned true { Columns.read(_, row, _) called }
@@ -107,7 +107,6 @@ fn read_precincts(text: Str, sent: [Text], only: Selection?) -> List<Precinct> {
     // A spreadsheet saves a blank row as a line of commas.
     if reader.row.all(cell => cell.is_blank()) { continue }
     if edit filter is some(rows) and not rows.admit(reader.row) { continue }
-    if is_totals(reader.row) { fail Problem.row_of_totals(reader.line) }
     precincts.push(columns.read(reader.row, reader.line))
   }
 
@@ -125,7 +124,8 @@ fn has_heading(row: [Text], name: Str) -> Bool {
 }
 
 fn is_totals(row: [Text]) -> Bool {
-  label = row[0].trim().lower_ascii()
+  first = row.first() else return false
+  label = first.trim().lower_ascii()
   label.ends_with("total") or label.ends_with("totals")
 }
 
@@ -144,12 +144,16 @@ fn Columns.find(names: [Text], sent: [Text], line: Size) -> Columns {
 }
 
 fn Columns.read(self, row: [Text], line: Size) -> Precinct {
+  // No row of totals becomes a precinct.
+  claim if succeeds { not is_totals(row) }
+
   // What's sent is the trimmed cells of those columns, and none of them can split a line or a cell.
   claim if succeeds {
     result.cells == @sent.map(place => system.raw_name_bytes(row[place].trim()))
       and result.cells.all(cell => not (cell.has('\t') or cell.has('\r') or cell.has('\n')))
   }
 
+  if is_totals(row) { fail Problem.row_of_totals(line) }
   size = parse_size(row[@size].trim()) else fail Problem.bad_size(line)
   turnout = parse_turnout(row[@turnout].trim()) else fail Problem.bad_turnout(line)
   cells = @sent.map(place => system.raw_name_bytes(row[place].trim()))

@@ -59,8 +59,8 @@ fn watch_schemes(plan: Plan, election: Election) -> List<Outcome>
     scheme < plan.schemes.size and input == input_for(election, plan.schemes[scheme].kind)
   }
 
-  // A scheme's deadline is its time limit after a moment before it was started, and news of it is
-  // timed once it has arrived. So no pause, wherever it falls, can give a scheme more time.
+  // A scheme's deadline is set before its process starts, and never afterward. So even a pause in
+  // the middle of starting it counts against its time limit.
   claim before Board.set_deadline(_, _, deadline) {
     last attend returned now and deadline == now + plan.time_limit
   }
@@ -73,6 +73,7 @@ fn watch_schemes(plan: Plan, election: Election) -> List<Outcome>
     Children<Size>.add(_, scheme, _, _, _) never called
   }
 
+  // News is timed once it has arrived, so a pause can't make it look earlier than it was.
   claim before Board.record(_, _, _, seen) { last attend returned seen }
   claim never uses Children.wait except [attend]
 

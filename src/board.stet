@@ -143,20 +143,23 @@ pub fn order_is_irrelevant(
   proof_only(identical(in_order, swapped))
 }
 
-// It makes no difference where the pipe splits a scheme's output, even to the reason for a fault.
+// It makes no difference where the pipe splits a scheme's output, even to the reason for a fault,
+// so long as both pieces are seen in time.
 pub fn splitting_is_irrelevant(
   board: Board,
   scheme: Size,
   first: List<u8>,
   second: List<u8>,
-  seen: MonotonicTime,
+  first_seen: MonotonicTime,
+  second_seen: MonotonicTime,
 ) -> ProofOnly<Bool> {
   require scheme < board.slots.size
+  require first_seen <= second_seen <= board.slots[scheme].deadline
   claim result
 
   var whole = copy board, split = copy board
-  whole.record(scheme, :printed(first + second), seen)
-  split.record(scheme, :printed(first), seen)
-  split.record(scheme, :printed(second), seen)
+  whole.record(scheme, :printed(first + second), second_seen)
+  split.record(scheme, :printed(first), first_seen)
+  split.record(scheme, :printed(second), second_seen)
   proof_only(identical(whole, split))
 }

@@ -1,9 +1,7 @@
 # Notes
 
 ## Open questions about the spec
-- **Should `--only` be able to choose precincts by their turnout?** The ticket allows any column,
-  but with `--only turnout=0.5` a change to the forecast would change what the schemes are sent,
-  which rule 8 forbids. So that one column is refused, with exit code 2, as it is in `--send`.
+None.
 
 ## Rules that must always hold
 These hold for ordinary and by-precinct schemes alike.
@@ -64,14 +62,13 @@ These hold for ordinary and by-precinct schemes alike.
   may name `size`, or one column twice.
 - A sent cell is trimmed of ASCII whitespace, as a size is, and is otherwise sent byte for byte, even
   if it isn't UTF-8. The size that begins the line is in plain digits, however the table wrote it.
-- `--only` may name `size`, whose cells are then compared as text too. A value may hold `=`, but not
-  a comma. One that's given twice keeps its precincts once. If several values match no precinct,
-  they're all named.
+- `--only` may name `size`, whose cells are then compared as text too. A value may hold `=`. One
+  that's given twice keeps its precincts once. If several values match no precinct, they're all named.
 - The report has its `Only where` line whenever `--only` is given, even if every precinct is kept.
   Control characters and bytes that aren't UTF-8 are compared exactly, but are shown there as U+FFFD.
 - A district that comes back later in the table isn't new, so next-district.sh gives it the order
   that it had.
-- Candidates' names can't be blank, contain a comma or differ only in case.
+- Candidates' names can't be blank, or differ only in case.
 - Any option but `--by-precinct` is refused if it's given twice, even `--detail`.
 - If several schemes come straight after a value of `--by-precinct`, the refusal names the first.
 - A simulator that's suspended, as by Ctrl-Z, leaves its schemes and their clocks running.

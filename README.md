@@ -105,6 +105,15 @@ and the report's second line says what was kept:
 - **It exits with 2,** before any scheme starts, if there's no `=`, if the name or a value is blank,
   if the table has no such column or two, or if a value matches no precinct. That value is named.
 
+## Limits
+
+- A row of totals whose label doesn't end in `total` or `totals`, such as `Sum`, counts as a precinct.
+- A pause, as by Ctrl-Z, can make a sound scheme time out.
+- `--only` leaves out a row whose cell is blank, as under a merged cell, or has a no-break space
+  after the value.
+- A comma always separates candidates' names, and values in `--only`.
+- Schemes share the current folder, so those that use the same scratch file need `--jobs 1`.
+
 ## Writing a scheme
 
 A scheme is an executable file, and runs with your rights. Its one argument is the number of
@@ -140,6 +149,8 @@ read. Of the printed report, they cover only the `Only where` line.
 - If the option is given, the report says `Only where` straight after its summary.
 
 **The precincts in the run:**
+- None comes from a row that's recognized as totals or headings, and `--only` is never asked about a
+  row that's recognized as headings. Recognizing those rows is only tested.
 - Every precinct's turnout is counted once, under its own size.
 - An ordinary scheme's input has each of their sizes once, from the smallest up, and no others. A
   by-precinct scheme's has just a line for each precinct, in order, with its size and its sent cells.
@@ -147,10 +158,14 @@ read. Of the printed report, they cover only the `Only where` line.
   its sent cells. Precincts that differ only in their turnouts give a scheme the same input.
 - No sent cell holds a tab, CR or newline.
 
-**A scheme's verdict,** from the bytes that it printed and the way that its process ended:
-- It's accepted exactly when it exited with 0, left nothing running, and printed sound output. That
-  means just what "Writing a scheme" asks for, with every line and column adding up, as defined in
-  src/soundness.stet and src/output_format.stet. Otherwise it's excluded, with no numbers to report.
+**A scheme's verdict,** from the bytes that it was seen to print by its deadline, and the way that its
+process ended:
+- It's accepted exactly when it was seen to exit with 0 by its deadline, left nothing running, and
+  printed sound output. That means just what "Writing a scheme" asks for, with every line and column
+  adding up, as defined in src/soundness.stet and src/output_format.stet. Otherwise it's excluded,
+  with no numbers to report.
+- If its exit is seen after its deadline, the reason is that it timed out, unless a fault in its
+  output was seen in time.
 - Each exposure is the sum, over the precincts, of the scheme's count for that candidate and position
   times the precinct's turnout. An ordinary scheme's count is the one for the precinct's size.
 - So a scheme that gives each precinct the counts that it gives that size has the same exposures
@@ -163,13 +178,16 @@ read. Of the printed report, they cover only the `Only where` line.
 - Checking a scheme's output can't crash the simulator, whatever it prints, short of 2^63 lines.
   That logging and reporting the verdict don't crash it is only tested.
 
-**Order and timing.** Stet's process library feeds the schemes, reads them and enforces the time
+**Order and timing.** Stet's process library feeds the schemes, reads them and stops them at the time
 limit. What's proved is how the simulator uses it:
+- A scheme's deadline is the time limit after a reading of the clock from before it was started, and
+  is never moved once it runs. Its output and its exit are timed by a reading from after they arrived.
+  So a scheme that ran past its limit is never compared, wherever the simulator was paused.
 - Recording one scheme's output or exit changes nothing for another, and recording two schemes' in
   either order gives the same results.
-- A scheme's output may arrive in pieces of any size, and its verdict and reason are the same.
-- Each piece of output and each exit that the library reports is recorded for that scheme, and
-  nothing else is. That it's recorded just once is only tested.
+- Output that's seen in time may arrive in pieces of any size, and the verdict and reason are the same.
+- Each piece of output and each exit that the library reports in time is recorded for that scheme,
+  and nothing else is. That it's recorded just once is only tested.
 - The library is given the whole time limit for each scheme, and is only told to stop one sooner for
   a fault in its output.
 - The code that watches the schemes never prints, writes to the log or reads a file. Between starting
@@ -187,15 +205,17 @@ limit. What's proved is how the simulator uses it:
 ## What's only tested
 
 - Reading the command line and the table: finding the columns by name, and that each row that's kept
-  becomes one precinct, in order, with the right size, turnout and line.
+  becomes one precinct, in order, with the right size, turnout and line. Also the refusal of a scheme
+  that comes straight after a value of `--by-precinct`, and of a row of totals or headings.
 - That `--only` looks at every row, doesn't check the size, turnout or sent cells of one that's left
   out, refuses a value that matches none, and has the right name and values in its `Only where` line.
   Whole reports are compared with those for tables that are cut down by hand, one of them from a
   million rows.
 - Running the processes: that each scheme's program is started and sent its input, waiting for a
-  turn, enforcing the time limit, the log, and leaving nothing running. The scripts in test/ try real
-  processes, a log that isn't being read, a million precincts, and 180,000 with by-precinct schemes
-  and `--detail`.
+  turn, using all the jobs again after a busy file, stopping a scheme at its limit, that one that ends
+  in time is seen to, the log, and leaving nothing running. The scripts in test/ try real processes, a
+  suspended simulator, a log that isn't being read, a million precincts, and 180,000 with by-precinct
+  schemes and `--detail`.
 - The example schemes.
 - That an excluded scheme's reason describes what went wrong, and its wording. Only the check that
   finds a broken total is proved to name a line or column that's wrong, with its real sum.

@@ -185,7 +185,8 @@ limit. What's proved is how the simulator uses it:
   So a scheme that ran past its limit is never compared, wherever the simulator was paused.
 - Recording one scheme's output or exit changes nothing for another, and recording two schemes' in
   either order gives the same results.
-- Output that's seen in time may arrive in pieces of any size, and the verdict and reason are the same.
+- Output that's seen in time may arrive in pieces of any size, and the verdict and reason are the
+  same.
 - Each piece of output and each exit that the library reports in time is recorded for that scheme,
   and nothing else is. That it's recorded just once is only tested.
 - The library is given the whole time limit for each scheme, and is only told to stop one sooner for

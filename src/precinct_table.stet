@@ -118,9 +118,14 @@ fn column_key(name: Str) -> Text { name.trim().lower_ascii() }
 
 fn is_headings(row: [Text]) -> Bool { has_heading(row, "size") and has_heading(row, "turnout") }
 
-// Where two files were joined, the second one's byte-order mark is left in its first cell.
 fn has_heading(row: [Text], name: Str) -> Bool {
-  row.any(cell => cell.trim_prefix("\u{feff}").trim().equals_no_case_ascii(name))
+  for place, cell in row {
+    // Where two files were joined, the second one's byte-order mark is left in its first cell.
+    heading: Str = if place == 0 { cell.trim_prefix("\u{feff}") } else { cell }
+    if heading.trim().equals_no_case_ascii(name) { return true }
+  }
+
+  false
 }
 
 fn is_totals(row: [Text]) -> Bool {

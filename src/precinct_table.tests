@@ -42,9 +42,10 @@ test "only the two columns matter, whatever stands around them, and neither may 
   table.write_row(headings)
   table.write_row(cells)
   line = 2 + headings.sum(heading => heading.count("\n"))
+  keys = ([copy cells[0].trim_prefix("\u{feff}")] + cells[1..]).map(cell => column_key(cell))
   if is_ambiguous {
     expect parse(table.take_text()) fails :not_csv(csv.ParseError { kind: :duplicate_column, .. })
-  } else if Set.of(cells.map(cell => column_key(cell))).has_all(Set.of(["size", "turnout"])) {
+  } else if keys.has("size") and keys.has("turnout") {
     expect parse(table.take_text()) fails :second_headings(named) and named == line
   } else if cells[0].trim().upper_ascii().trim_suffix("S").ends_with("TOTAL") {
     expect parse(table.take_text()) fails :row_of_totals(named) and named == line
@@ -279,4 +280,10 @@ test "a row that could head a table is refused as headings anywhere later, and n
   message = refusal(lines.join("\n"), only)
   expect message.starts_with("line {at + 1}: this looks like a second row of headings")
     == could_head
+}
+
+test "a byte-order mark is passed over only at the start of a row, as in the real headings" {
+  table = "a,b,size,turnout\n"
+  expect parse("{table}\u{feff}size,turnout,4,1\n") fails :second_headings(2)
+  expect parse("{table}size,\u{feff}turnout,4,1\n").precincts.size == 1
 }

@@ -172,6 +172,165 @@ test "a repeated --detail is named, and a scheme of that name isn't taken for on
   })
 }
 
+test "of several mistakes in the options and the table's headings, the first is refused"
+    with scenarios {
+  with_tool(() => {
+    write_file("sizes.csv", "\nsize,turnout,Size\n10,0.5,10\n")
+    write_file("bare.csv", "turnout,turnout\n")
+    write_file("p.csv", "size,turnout,ward,Ward\nmany,1,A,A\n")
+    cases = [
+      ("-p no.csv -c A,a --detail --detail -j 1 -j 1 a", "--jobs was given twice (see --help)"),
+      (
+        "-p no.csv -c A,a --detail --by-precinct a b --detail",
+        "--detail was given twice (see --help)",
+      ),
+      (
+        "-p no.csv -c A,a --by-precinct a b",
+        "--by-precinct takes one scheme, but b comes straight after its value. "
+          + "Repeat the option, or put ordinary schemes first (see --help)",
+      ),
+      ("-p no.csv -c A,a, --only x a", "two candidates are named a"),
+      ("-p no.csv -c A --only x= --send , a", "a value in --only is blank"),
+      ("-p no.csv -c A --send , a", "no.csv: no such file or folder"),
+      ("-p sizes.csv -c A --send , a", "sizes.csv: line 2: two columns have the same name"),
+      ("-p bare.csv -c A --send , a", "bare.csv: the first line names no column \"size\""),
+      ("-p p.csv -c A --send x,turnout a", "p.csv: the first line names no column \"x\""),
+      ("-p p.csv -c A --send ,x --only turnout=1 a", "p.csv: a name in --send is blank"),
+      (
+        "-p p.csv -c A --only WARD=B a",
+        "p.csv: the first line names more than one column \"WARD\"",
+      ),
+    ]
+
+    for (arguments, message) in cases {
+      expect run_command("-t 1s {arguments}")
+        == CommandResult { exit_code: 2, stderr: "rotation: {message}\n" }
+    }
+  })
+}
+
+test "sound counts don't save a scheme that overruns, and the next one is still compared"
+    with scenarios {
+  with_tool(() => {
+    write_file("p.csv", "size,turnout\n10,0.5\n4,1\n")
+    Exec.register_once("./rotates", Script { steps: [:stdout("2 2\n2 2\n5 5\n5 5\n"), :sleep(8s)] })
+    Exec.register_once("./rotates", printing("5 5\n5 5\n2 2\n2 2\n"))
+    ran = run_command(
+      "--precincts p.csv --candidates Ann,Bo --time-limit 2s --jobs 1 rotates --by-precinct rotates"
+    )
+    expect ran.exit_code == 1
+    expect ran.stdout == """
+      2 candidates, 2 precincts, 9.0 ballots expected
+
+      Spread in first position, fairest scheme first
+      Scheme                 Best-placed  Worst-placed  Spread  Of ballots  Widest at any position
+      rotates (by precinct)  all tied     all tied         0.0       0.00%                     0.0
+
+      Excluded
+      rotates  it timed out
+
+      Exposure under rotates (by precinct)
+      Position    1    2  Total
+      Ann       4.5  4.5    9.0
+      Bo        4.5  4.5    9.0
+      Total     9.0  9.0
+      Spread    0.0  0.0
+
+      """
+  })
+}
+
+test "a tie in first position goes to the smaller widest spread, and long ties are shortened"
+    with scenarios {
+  lone_ballot = "1 0 0 0 0\n0 1 0 0 0\n0 0 1 0 0\n0 0 0 1 0\n0 0 0 0 1\n"
+  uneven = "2 8 0 0 0\n2 0 8 0 0\n2 0 0 8 0\n2 0 0 0 8\n2 2 2 2 2\n"
+  with_tool(() => {
+    write_file("p.csv", "size,turnout\n10,50%\n1,1\n")
+    Exec.register_once("./rotates", printing(lone_ballot + uneven))
+    Exec.register_once("./rotates", printing("2 2 2 2 2\n".repeat(5) + lone_ballot))
+    ran = run_command("-p p.csv -c 'Ann, Bo ,Cy,Di,Ed' -t 5s rotates --by-precinct rotates")
+    expect ran.exit_code == 0
+    expect ran.stdout == """
+      5 candidates, 2 precincts, 6 ballots expected
+
+      Spread in first position, fairest scheme first
+      Scheme                 Best-placed  Worst-placed     Spread  Of ballots  Widest at any position
+      rotates (by precinct)  Ann          Bo and 3 others       1      16.67%                       1
+      rotates                Ann          Bo and 3 others       1      16.67%                       4
+
+      Exposure under rotates (by precinct)
+      Position  1  2  3  4  5  Total
+      Ann       2  1  1  1  1      6
+      Bo        1  2  1  1  1      6
+      Cy        1  1  2  1  1      6
+      Di        1  1  1  2  1      6
+      Ed        1  1  1  1  2      6
+      Total     6  6  6  6  6
+      Spread    1  1  1  1  1
+
+      Exposure under rotates
+      Position  1  2  3  4  5  Total
+      Ann       2  4  0  0  0      6
+      Bo        1  1  4  0  0      6
+      Cy        1  0  1  4  0      6
+      Di        1  0  0  1  4      6
+      Ed        1  1  1  1  2      6
+      Total     6  6  6  6  6
+      Spread    1  4  4  4  4
+
+      """
+  })
+}
+
+test "an untidy table and untidy counts are read exactly, down to a millionth" with scenarios {
+  with_tool(() => {
+    write_file(
+      "p.csv",
+      "\u{feff}Turnout,Notes, SIZE ,notes\r\n62.5 %,\"Mill, East\",2000,\r\n,,,\r\n"
+        + "0.000001,,1,x\r\n1,,0,\r\n",
+    )
+    Exec.register("./rotates", printing("0 0\r\n0 0\r\n\r\n 1\t0\n0  1\n1000 1000\n1000 1000"))
+    ran = run_command("-p p.csv -c Ann,Bo -t 5s rotates")
+    expect ran.exit_code == 0
+    expect ran.stdout == """
+      2 candidates, 3 precincts, 1,250.000001 ballots expected
+
+      Spread in first position, fairest scheme first
+      Scheme   Best-placed  Worst-placed    Spread  Of ballots  Widest at any position
+      rotates  Ann          Bo            0.000001       0.01%                0.000001
+
+      Exposure under rotates
+      Position             1             2         Total
+      Ann         625.000001    625.000000  1,250.000001
+      Bo          625.000000    625.000001  1,250.000001
+      Total     1,250.000001  1,250.000001
+      Spread        0.000001      0.000001
+
+      """
+  })
+}
+
+test "a reason names the position that doesn't add up, or the line that isn't counts"
+    with scenarios {
+  with_tool(() => {
+    write_file("p.csv", "size,turnout\n10,0.5\n4,1\n")
+    Exec.register_once("./garbles", printing("2 2\n2 2\n6 4\n6 4\n"))
+    Exec.register_once("./garbles", printing("5 5\n5 5\n\n2.0 2.0\n2 2\n"))
+    ran = run_command("-p p.csv -c Ann,Bo -t 5s garbles --by-precinct garbles")
+    expect ran.exit_code == 1
+    expect ran.stdout == """
+      2 candidates, 2 precincts, 9 ballots expected
+
+      No scheme is left to compare.
+
+      Excluded
+      garbles                for size 10, the counts for position 1 add up to 12
+      garbles (by precinct)  line 4 of its output has something other than whole numbers, 0 or more
+
+      """
+  })
+}
+
 test "a report that can't be written exits with 3" with scenarios {
   with_tool(() => {
     Exec.register("./swap", printing("2 1\n1 2\n5 5\n5 5\n", delay: 1s))

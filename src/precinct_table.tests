@@ -249,6 +249,27 @@ test "a row of totals is refused as one, whatever its other cells are" {
   expect parse("size,turnout\n4,1\nTotals,1\n") fails :row_of_totals(3)
 }
 
+test "of several things that are wrong with a row, the first is named" {
+  table = "name,ward,size,turnout\nMill,N,4,1\n"
+  ragged = "line 3: a row has a different number of cells than the header"
+  totals = "line 3: this looks like a row of totals, and not a precinct"
+  north = Selection.parse("ward=N")
+  only = each(none, some(north))
+  expect refusal("{table}Total,size,turnout", only).contains("a second row of headings")
+  expect refusal("{table}Total,N,1,400,57.14%") == totals
+  expect refusal("{table}Total,N,1,400,57.14%", north) == ragged
+  expect refusal("{table}Total,N,many,62", only) == totals
+  expect refusal("{table}{each("Dock,N,many", "Dock,S,many", ",,")}", only) == ragged
+  expect parse("{table}Do\tck,N,many,62", ["name"], only) fails :bad_size(3)
+  expect parse("{table}Do\tck,N,4,62", ["name"], only) fails :bad_turnout(3)
+}
+
+test "a blank row is passed over before --only sees it" {
+  expect lines_kept("ward,size,turnout\n\u{a0},,\n", "ward=\u{a0}") fails Problem(
+    :unmatched_values(_, _)
+  )
+}
+
 table Cell     | text: Str {
   size         | "size"
   odd_size     | " SiZe\t"

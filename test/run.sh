@@ -108,6 +108,20 @@ expect_line err 'scheme="crashes".*stderr="out of paper"'
 is_gone left.pid
 is_gone escaped.pid
 
+# Schemes of both kinds fail after printing sound counts, and nothing is left to compare.
+scheme leaves-by-precinct 'printf "5 5\n5 5\n2 1\n1 2\n"; sleep 8 &'
+expect_exit 1 "$PROGRAM" $race -t 60s missing killed --by-precinct leaves-by-precinct
+diff - out << 'END'
+2 candidates, 2 precincts, 8 ballots expected
+
+No scheme is left to compare.
+
+Excluded
+killed                            it was killed by signal 9
+leaves-by-precinct (by precinct)  it left a process running, so its output may be incomplete
+missing                           it couldn't be started: no such file or folder
+END
+
 # Schemes that never end, whether they are silent, deaf to signals, suspended or printing without a
 # pause. The sound one that runs beside them is still compared.
 scheme hangs "trap '' TERM; $counts; sleep 600 & echo \$! > hung.pid; wait"

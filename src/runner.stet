@@ -2,13 +2,13 @@
 import children { Children }
 import exec { RunResult }
 import queue { Queue }
-import system
 import tasks
 import unix { FileInfo }
 import ./board { Board, News }
 import ./election { Election }
 import ./exit_log
 import ./reasons
+import ./schedule { Obstacle, Schedule }
 import ./scheme_input { input_for, list_precincts, list_sizes }
 import ./survey { Kind, Survey }
 import ./trial { Outcome }
@@ -141,31 +141,26 @@ fn watch_schemes(plan: Plan, election: Election) -> List<Outcome>
 
   var board = Board(surveys, plan.candidates.size)
   var processes = Children<Size>.new(max_queued_bytes: max(sizes.size, precincts.size))
-  var started = 0, ended = 0, jobs = plan.jobs, awaits_exit = false
-  while ended < plan.schemes.size {
+  var schedule = Schedule(plan.schemes.size, plan.jobs)
+  while not schedule.is_finished() {
     // This comes before the start, since it wouldn't look at the running schemes if a start that
     // failed had left an event.
-    has_room = started < plan.schemes.size and started - ended < jobs and not awaits_exit
-    now = attend(edit processes, if has_room { pause_before_start } else { forever })
+    due = schedule.next_to_start()
+    now = attend(edit processes, if due is none { forever } else { pause_before_start })
 
-    if has_room {
+    if due is some(scheme) {
       // The library stops a scheme at its limit, but takes any exit that it finds to be in time.
-      board.set_deadline(started, now + plan.time_limit)
-      child = start(plan.schemes[started].path, plan.candidates.size)
-
-      // If its file is busy or the other schemes have left no room, this one is tried again once
-      // one of them has ended. Only a lack of room has any bearing on the rest of the run.
-      if child is :failed(failure) and failure is :too_many | :busy and started > ended {
-        awaits_exit = true
-        if is_out_of_room(failure) { jobs = started - ended }
-      } else {
-        input = match plan.schemes[started].kind {
+      board.set_deadline(scheme, now + plan.time_limit)
+      child = start(plan.schemes[scheme].path, plan.candidates.size)
+      is_postponed = obstacle_to(child) is some(obstacle) and schedule.postpone(obstacle)
+      if not is_postponed {
+        input = match plan.schemes[scheme].kind {
           :by_size => sizes
           :by_precinct => precincts
         }
 
-        supervise(edit processes, started, child, plan.time_limit, input)
-        started += 1
+        supervise(edit processes, scheme, child, plan.time_limit, input)
+        schedule.note_start()
       }
     }
 
@@ -178,8 +173,7 @@ fn watch_schemes(plan: Plan, election: Election) -> List<Outcome>
         :exited(scheme, ending) => {
           board.record(scheme, :ended(ending), now)
           exit_log.add(log_entry(plan, scheme, ending, outcome_of(board, scheme)))
-          ended += 1
-          awaits_exit = false
+          schedule.note_exit()
         }
         :error(_, _) | :writable(_) => {}
       }
@@ -216,10 +210,17 @@ fn start(path: Str, candidate_count: Size) -> exec.StartResult {
   exec.start(exec.any_program(program, ["{candidate_count}"]), options)
 }
 
-// Returns whether the start that just failed did so for want of open files or processes. `:busy` is
-// the answer both when there's no process to spare and when the file is open for writing.
-fn is_out_of_room(failure: system.FsError) -> Bool {
-  failure is :too_many or FileInfo.take_cause(failure)?.name() == "EAGAIN"
+// Returns none unless the start that was just tried failed, and for a reason that may pass.
+fn obstacle_to(child: exec.StartResult) -> Obstacle? {
+  match child {
+    :failed(:too_many) => :out_of_files_or_processes
+
+    // `:busy` is the answer both when there's no process to spare and when the file is open for
+    // writing.
+    :failed(:busy) if FileInfo.take_cause(:busy)?.name() == "EAGAIN" => :out_of_files_or_processes
+    :failed(:busy) => :file_is_busy
+    else => none
+  }
 }
 
 // Has the library time the scheme and send it its input. One that couldn't be started gets an

@@ -7,6 +7,8 @@ import ./trial { Outcome, Trial, is_right_verdict }
 
 pub type News = printed(List<u8>) | ended(RunResult)
 
+// Until a scheme is given its real deadline, all its news is late. So if one were ever started
+// without a deadline, it would time out, and couldn't run unlimited and be compared.
 type Slot {
   trial: Trial,
   deadline: MonotonicTime = MonotonicTime.distant_past(),

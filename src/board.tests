@@ -29,3 +29,11 @@ test "a fault that was seen in time stays the reason, even if the exit is seen t
   board.record(0, clean_exit, deadline + 1ms)
   expect board.outcome(0) is some(:excluded(:broken_total(:size(3), _)))
 }
+
+test "a scheme that was given no deadline has timed out" {
+  election = Frozen.of(precinct_table.parse("size,turnout\n3,1\n"))
+  var board = Board([Survey { election, kind: :by_size }], 2)
+  board.record(0, :printed(copy "2 1\n1 2\n".bytes), Clock.monotonic())
+  board.record(0, clean_exit, Clock.monotonic())
+  expect board.outcome(0) == :excluded(:bad_exit(:timed_out))
+}

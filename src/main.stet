@@ -8,10 +8,11 @@ import io
 import system
 import unicode
 import ./election { Election }
+import ./plan { Plan, Scheme }
 import ./precinct_table
 import ./ranking { SchemeResult }
 import ./report
-import ./runner { Plan, Scheme }
+import ./runner
 import ./selection { Selection }
 
 // Compares how fairly ballot rotation schemes share the positions among candidates.

@@ -1,4 +1,11 @@
 // Runs each scheme in a child process of its own, several at a time, and logs how each one ends.
+//
+// A scheme's time limit is kept twice, since neither way is enough by itself:
+// - The library's timeout is what kills the scheme. But it's only enforced during a `wait`, and any
+//   exit that a `wait` finds counts as being in time. So if the simulator was suspended, as by
+//   Ctrl-Z, the library would pass a scheme that had overrun and ended meanwhile.
+// - The board's deadline is what judges the scheme, but it can't stop a process. It's set before
+//   the process starts, and news is timed after it arrives, so no pause earns a scheme more time.
 import children { Children }
 import exec { RunResult }
 import queue { Queue }
@@ -7,30 +14,12 @@ import unix { FileInfo }
 import ./board { Board, News }
 import ./election { Election }
 import ./exit_log
+import ./plan { Plan }
 import ./reasons
 import ./schedule { Obstacle, Schedule }
-import ./scheme_input { input_for, list_precincts, list_sizes }
-import ./survey { Kind, Survey }
+import ./scheme_input { Inputs, input_for }
+import ./survey { Survey }
 import ./trial { Outcome }
-
-pub data Scheme { path: Text, kind: Kind }
-
-// What the report and the log call it.
-pub fn Scheme.name(self) -> Text {
-  match @kind {
-    :by_size => @path
-    :by_precinct => "{@path} (by precinct)"
-  }
-}
-
-// `time_limit` is for each scheme, from its own start.
-pub data Plan {
-  schemes: List<Scheme>,
-  candidates: List<Text>,
-  time_limit: Duration,
-  jobs: Int,
-  keeps_detail: Bool = false,
-} where jobs >= 1
 
 // A scheme may be a script, so everything that it starts has to end with it. The second is for
 // helpers that exit just after their parent, as Python's multiprocessing has.
@@ -48,46 +37,10 @@ pub fn run_schemes(plan: Plan, election: Election) -> List<Outcome> {
 }
 
 // The schemes' clocks keep running while this is held up, so it mustn't print, write to the log or
-// read a file, any of which may block.
+// read a file, any of which may block. The claims cover the helpers below too.
 fn watch_schemes(plan: Plan, election: Election) -> List<Outcome>
     uses programs, exec.any_program, tasks, Clock.monotonic, FileInfo.take_cause, exit_log.Entries {
-  claim result.size == plan.schemes.size
-
-  // Every scheme gets the whole time limit, and the input for its own kind.
-  claim before Children<Size>.add(_, _, _, timeout, _) { timeout == plan.time_limit }
-  claim before Children<Size>.send(_, scheme, input) {
-    scheme < plan.schemes.size and input == input_for(election, plan.schemes[scheme].kind)
-  }
-
-  // A scheme's deadline is set before its process starts, and never afterward. So even a pause in
-  // the middle of starting it counts against its time limit.
-  claim before Board.set_deadline(_, _, deadline) {
-    last attend returned now and deadline == now + plan.time_limit
-  }
-
-  claim before start(_, _) {
-    after attend returned _ { Board.set_deadline called }
-  }
-
-  claim before Board.set_deadline(_, scheme, _) {
-    Children<Size>.add(_, scheme, _, _, _) never called
-  }
-
-  // News is timed once it has arrived, so a pause can't make it look earlier than it was.
-  claim before Board.record(_, _, _, seen) { last attend returned seen }
-  claim never uses Children.wait except [attend]
-
-  // Nothing else cuts a scheme's time short, or holds up its output.
-  claim never uses Children.set_time_limit
-  claim never uses Children.pause
-  claim never uses Children.stop_all
-  claim never uses Exec.signal except [Children.add, Children.wait, Children.stop]
-
-  // Only `wait` feeds the schemes, reads from them and enforces their limits. So none of them is
-  // kept waiting for more than one other to start.
-  claim before exec.start(_, _) {
-    after Children<Size>.add(_, _, _, _, _) returned _ { Children<Size>.wait called }
-  }
+  // ## What each scheme is asked
 
   // Schemes are judged on the same election and race that they're asked about.
   claim before Board.new(surveys, candidate_count) {
@@ -101,6 +54,9 @@ fn watch_schemes(plan: Plan, election: Election) -> List<Outcome>
   }
 
   claim before start(_, candidate_count) { candidate_count == plan.candidates.size }
+  claim before Children<Size>.send(_, scheme, input) {
+    scheme < plan.schemes.size and input == input_for(election, plan.schemes[scheme].kind)
+  }
 
   // A process is filed under the number of the scheme that it was started for.
   claim before Children<Size>.add(_, scheme, _, _, _) {
@@ -109,11 +65,44 @@ fn watch_schemes(plan: Plan, election: Election) -> List<Outcome>
       and last Board.set_deadline(_, scheme, _) returned _
   }
 
-  // What's returned for a scheme is the board's verdict on it.
-  claim every scheme, outcome in result { Board.outcome(_, scheme) returned some(outcome) }
+  // ## No scheme gets more than its time
 
-  // A scheme is only stopped early for a fault of its own.
+  // A scheme's deadline is set before its process starts, and never afterward.
+  claim before Board.set_deadline(_, _, deadline) {
+    last attend returned now and deadline == now + plan.time_limit
+  }
+
+  claim before start(_, _) {
+    after attend returned _ { Board.set_deadline called }
+  }
+
+  claim before Board.set_deadline(_, scheme, _) {
+    Children<Size>.add(_, scheme, _, _, _) never called
+  }
+
+  // News is timed once it has arrived.
+  claim before Board.record(_, _, _, seen) { last attend returned seen }
+  claim never uses Children.wait except [attend]
+
+  // ## No scheme gets less than its time
+
+  // It's given the whole limit, and is only stopped early for a fault of its own.
+  claim before Children<Size>.add(_, _, _, timeout, _) { timeout == plan.time_limit }
   claim before Children<Size>.stop(_, stopped) { last Board.has_fault(_, stopped) returned true }
+
+  // Nothing else cuts its time short, or holds up its output.
+  claim never uses Children.set_time_limit
+  claim never uses Children.pause
+  claim never uses Children.stop_all
+  claim never uses Exec.signal except [Children.add, Children.wait, Children.stop]
+
+  // Only `wait` feeds the schemes, reads from them and enforces their limits. So none of them is
+  // kept waiting for more than one other to start.
+  claim before exec.start(_, _) {
+    after Children<Size>.add(_, _, _, _, _) returned _ { Children<Size>.wait called }
+  }
+
+  // ## Each scheme is judged on its own news
 
   // The board is only told what a process has just done, and under that scheme's number.
   claim before Board.record(_, scheme, news, _) {
@@ -129,58 +118,40 @@ fn watch_schemes(plan: Plan, election: Election) -> List<Outcome>
     Board.record(_, scheme, :ended(ending), _) called
   }
 
-  // Both inputs are made before any scheme's clock starts.
-  sizes = list_sizes(election)
-  needs_precincts = plan.schemes.any(scheme => scheme.kind is :by_precinct)
-  precincts: List<u8> = if needs_precincts { list_precincts(election) } else { [] }
+  // What's returned for each scheme is the board's verdict on it.
+  claim result.size == plan.schemes.size
+  claim every scheme, outcome in result { Board.outcome(_, scheme) returned some(outcome) }
 
+  inputs = Inputs(election, plan.schemes.any(scheme => scheme.kind is :by_precinct))
+  var board = new_board(plan, election)
+  var processes = Children<Size>.new(max_queued_bytes: inputs.largest_size())
+  var schedule = Schedule(plan.schemes.size, plan.jobs)
+  while not schedule.is_finished() {
+    // Each round attends to the running schemes first, while no event is queued. The library skips
+    // that work if one is, and a start that fails queues one. So with the start first, a series of
+    // failed starts would leave the running schemes unfed, unread and untimed.
+    due = schedule.next_to_start()
+    now = attend(edit processes, if due is none { forever } else { pause_before_start })
+
+    if due is some(scheme) {
+      board.set_deadline(scheme, now + plan.time_limit)
+      input = inputs.for_kind(plan.schemes[scheme].kind)
+      try_start(edit processes, edit schedule, plan, scheme, input)
+    }
+
+    record_news(edit processes, edit schedule, edit board, plan, now)
+  }
+
+  List.filled_by(plan.schemes.size, scheme => outcome_of(board, scheme))
+}
+
+fn new_board(plan: Plan, election: Election) -> Board {
   frozen = Frozen.of(election)
   surveys = plan.schemes.map(scheme => {
     Survey { election: frozen, kind: scheme.kind, keeps_detail: plan.keeps_detail }
   })
 
-  var board = Board(surveys, plan.candidates.size)
-  var processes = Children<Size>.new(max_queued_bytes: max(sizes.size, precincts.size))
-  var schedule = Schedule(plan.schemes.size, plan.jobs)
-  while not schedule.is_finished() {
-    // This comes before the start, since it wouldn't look at the running schemes if a start that
-    // failed had left an event.
-    due = schedule.next_to_start()
-    now = attend(edit processes, if due is none { forever } else { pause_before_start })
-
-    if due is some(scheme) {
-      // The library stops a scheme at its limit, but takes any exit that it finds to be in time.
-      board.set_deadline(scheme, now + plan.time_limit)
-      child = start(plan.schemes[scheme].path, plan.candidates.size)
-      is_postponed = obstacle_to(child) is some(obstacle) and schedule.postpone(obstacle)
-      if not is_postponed {
-        input = match plan.schemes[scheme].kind {
-          :by_size => sizes
-          :by_precinct => precincts
-        }
-
-        supervise(edit processes, scheme, child, plan.time_limit, input)
-        schedule.note_start()
-      }
-    }
-
-    while processes.next() is some(event) {
-      match take event {
-        :output(scheme, output) => {
-          board.record(scheme, :printed(output), now)
-          if board.has_fault(scheme) { processes.stop(scheme) }
-        }
-        :exited(scheme, ending) => {
-          board.record(scheme, :ended(ending), now)
-          exit_log.add(log_entry(plan, scheme, ending, outcome_of(board, scheme)))
-          schedule.note_exit()
-        }
-        :error(_, _) | :writable(_) => {}
-      }
-    }
-  }
-
-  List.filled_by(plan.schemes.size, scheme => outcome_of(board, scheme))
+  Board(surveys, plan.candidates.size)
 }
 
 // Feeds and reads the schemes until there's news, or for `longest`. Returns the time afterward.
@@ -192,15 +163,26 @@ fn attend(edit processes: Children<Size>, longest: Duration) -> MonotonicTime {
   Clock.monotonic()
 }
 
-spec fn is_news_of(event: children.Event<Size>?, scheme: Size, news: News) -> Bool {
-  match news {
-    :printed(output) => event == :output(scheme, output)
-    :ended(ending) => event == :exited(scheme, ending)
-  }
-}
+// Starts the scheme and hands it to the library, unless the schedule postpones it.
+fn try_start(
+  edit processes: Children<Size>,
+  edit schedule: Schedule,
+  plan: Plan,
+  scheme: Size,
+  input: [u8],
+) {
+  child = start(plan.schemes[scheme].path, plan.candidates.size)
+  if obstacle_to(child) is some(obstacle) and schedule.postpone(obstacle) { return }
 
-fn outcome_of(board: Board, scheme: Size) -> Outcome {
-  board.outcome(scheme) else panic("the scheme has ended")
+  // A scheme that couldn't be started gets an `exited` event like any other.
+  if not processes.add(scheme, child, timeout: plan.time_limit) {
+    panic("each scheme is added once")
+  }
+
+  // If its input has closed already, the scheme is judged by its output and its exit as usual.
+  if processes.send(scheme, input) is :full { panic("nothing else is queued") }
+  processes.close(scheme)
+  schedule.note_start()
 }
 
 fn start(path: Str, candidate_count: Size) -> exec.StartResult {
@@ -223,20 +205,39 @@ fn obstacle_to(child: exec.StartResult) -> Obstacle? {
   }
 }
 
-// Has the library time the scheme and send it its input. One that couldn't be started gets an
-// `exited` event like any other.
-fn supervise(
+// Takes all the library's events, which had arrived by the time `seen`.
+fn record_news(
   edit processes: Children<Size>,
-  scheme: Size,
-  take child: exec.StartResult,
-  time_limit: Duration,
-  input: [u8],
+  edit schedule: Schedule,
+  edit board: Board,
+  plan: Plan,
+  seen: MonotonicTime,
 ) {
-  if not processes.add(scheme, child, timeout: time_limit) { panic("each scheme is added once") }
+  while processes.next() is some(event) {
+    match take event {
+      :output(scheme, output) => {
+        board.record(scheme, :printed(output), seen)
+        if board.has_fault(scheme) { processes.stop(scheme) }
+      }
+      :exited(scheme, ending) => {
+        board.record(scheme, :ended(ending), seen)
+        exit_log.add(log_entry(plan, scheme, ending, outcome_of(board, scheme)))
+        schedule.note_exit()
+      }
+      :error(_, _) | :writable(_) => {}
+    }
+  }
+}
 
-  // If its input has closed already, the scheme is judged by its output and its exit as usual.
-  if processes.send(scheme, input) is :full { panic("nothing else is queued") }
-  processes.close(scheme)
+spec fn is_news_of(event: children.Event<Size>?, scheme: Size, news: News) -> Bool {
+  match news {
+    :printed(output) => event == :output(scheme, output)
+    :ended(ending) => event == :exited(scheme, ending)
+  }
+}
+
+fn outcome_of(board: Board, scheme: Size) -> Outcome {
+  board.outcome(scheme) else panic("the scheme has ended")
 }
 
 fn log_entry(plan: Plan, scheme: Size, ending: RunResult, outcome: Outcome) -> exit_log.Entry {

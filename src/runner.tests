@@ -2,6 +2,7 @@ import exec { FakeExec, FakeStreams, Script, Scripts }
 import system { FakeDisk, FakeLog }
 import tasks
 import unix { SystemError }
+import ./plan { Scheme }
 import ./precinct_table
 
 with Exec, Scripts = FakeExec.new(), Net = FakeStreams.new(), Log = FakeLog.new()

@@ -13,13 +13,33 @@ spec fn line_for(precinct: Precinct) -> [u8] {
   signed_decimal(precinct.size) + precinct.cells.flat_map(cell => ['\t'] + cell) + ['\n']
 }
 
-pub fn list_sizes(election: Election) -> List<u8> {
+// The input for each kind of scheme, made once and before any scheme's clock starts.
+pub type Inputs { sizes: List<u8>, precincts: List<u8> }
+
+// The list of precincts may be long, so it's left empty unless a scheme needs it.
+pub fn Inputs.new(election: Election, needs_precincts: Bool) -> Inputs {
+  Inputs {
+    sizes: list_sizes(election),
+    precincts: if needs_precincts { list_precincts(election) } else { [] },
+  }
+}
+
+pub fn Inputs.for_kind(self, kind: Kind) -> [u8] {
+  match kind {
+    :by_size => @sizes
+    :by_precinct => @precincts
+  }
+}
+
+pub fn Inputs.largest_size(self) -> Size { max(@sizes.size, @precincts.size) }
+
+fn list_sizes(election: Election) -> List<u8> {
   claim result == input_for(election, :by_size)
 
   election.groups.map(group => "{group.size}\n").join("").into_bytes()
 }
 
-pub fn list_precincts(election: Election) -> List<u8> {
+fn list_precincts(election: Election) -> List<u8> {
   claim result == input_for(election, :by_precinct)
 
   var input = List<u8>()

@@ -1,48 +1,10 @@
 // Reads the analyst's table of precincts, which is CSV with the columns `size` and `turnout`.
 import csv
 import system
-import ./election { Ballots, Election, Precinct, Turnout }
+import ./election { Election, Precinct }
 import ./selection { Selection }
-
-pub type Problem =
-  | not_csv(csv.ParseError)
-  | no_column(Text)
-  | bad_size(line: Size)
-  | bad_turnout(line: Size)
-  | row_of_totals(line: Size)
-  | second_headings(line: Size)
-  | blank_sent_name
-  | turnout_sent
-  | ambiguous_name(Text)
-  | bad_sent_cell(line: Size)
-  | turnout_selected
-  | unmatched_values(column: Text, values: List<Text>)
-  | no_precincts
-  | too_many_ballots
-
-pub fn Problem.message(self) -> Text {
-  match self {
-    :not_csv(cause) => "line {cause.line}: {cause.kind.message()}"
-    :no_column(name) => "the first line names no column \"{name}\""
-    :bad_size(line) => "line {line}: the size must be a whole number, 0 or more"
-    :bad_turnout(line) => "line {line}: the turnout must be from 0 to 1, with up to 6 decimals, "
-      + "or from 0% to 100%, with up to 4"
-    :row_of_totals(line) => "line {line}: this looks like a row of totals, and not a precinct"
-    :second_headings(line) =>
-      "line {line}: this looks like a second row of headings, as if two tables had been joined"
-    :blank_sent_name => "a name in --send is blank"
-    :turnout_sent => "the turnout can't be sent, since a scheme that's fitted to the forecast "
-      + "would look fairer than it is"
-    :ambiguous_name(name) => "the first line names more than one column \"{name}\""
-    :bad_sent_cell(line) => "line {line}: a cell that's sent can't hold a tab, CR or newline"
-    :turnout_selected => "--only can't name the turnout, since the forecast would then decide "
-      + "what the schemes are sent"
-    :unmatched_values(column, values) =>
-      "there's no precinct where {column} is {values.map(value => "\"{value}\"").join(" or ")}"
-    :no_precincts => "there are no precincts"
-    :too_many_ballots => "the expected ballots add up to more than nine trillion"
-  }
-}
+import ./table_numbers { parse_size, parse_turnout }
+import ./table_problem { Problem }
 
 // `sent` names the columns whose cells are kept, and `only` the rows. Bytes that aren't UTF-8 have
 // to be escaped in `text` as `system.decode_file_name` does it, and the cells get them back.
@@ -101,6 +63,7 @@ fn read_precincts(text: Str, sent: [Text], only: Selection?) -> List<Precinct> {
     if reader.row.size != names.size {
       // It's no use mending a row that would then be refused anyway.
       if only is none and is_totals(reader.row) { fail Problem.row_of_totals(reader.line) }
+
       fail csv.ParseError { line: reader.line, kind: :wrong_cell_count }
     }
 
@@ -248,19 +211,4 @@ fn find_column(names: [Text], wanted: Str, line: Size) -> Size {
   }
 
   names.find_where(name => name == wanted) else fail Problem.no_column(wanted)
-}
-
-fn parse_size(cell: Str) -> Ballots? { Ballots.of(try cell.to_int()) }
-
-// The last decimal place of each of these is a millionth of the whole.
-type Share = Decimal(6)
-type Percentage = Decimal(4)
-
-// A bare 62 is refused, and not read as 62%, since then 1 could mean either 1% or everyone.
-fn parse_turnout(cell: Str) -> Turnout? {
-  if cell.strip_suffix("%") is some(number) {
-    Turnout.of((try Percentage.read(number.trim_end())).units)
-  } else {
-    Turnout.of((try Share.read(cell)).units)
-  }
 }

@@ -1,4 +1,4 @@
-import ./election { SizeGroup, one }
+import ./election { SizeGroup, Turnout, one }
 
 test "columns are found by name, in any order and case, and others are ignored" {
   election =
@@ -79,13 +79,6 @@ test "a precinct's line is the one on which its row begins" {
 
 test "a spreadsheet's byte-order mark is ignored" {
   expect parse("\u{feff}size,turnout\n3,1\n").expected_ballots == 3 * one
-}
-
-test "a turnout is a share or a percentage" {
-  expect parse_turnout(each("0.625", ".625", "62.5%", "62.5 %", "0.62500000")) == 625_000
-  expect parse_turnout(each("1", "100%")) == 1_000_000
-  expect parse_turnout(each("0", "0%")) == 0
-  expect parse_turnout(each("0.000001", "0.0001%")) == 1
 }
 
 test "a turnout that's out of range, or would have to be rounded, is refused" {

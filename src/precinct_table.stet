@@ -2,6 +2,7 @@
 import csv
 import system
 import ./election { Election, Precinct }
+import ./headings { Headings, is_heading, is_headings }
 import ./selection { Selection }
 import ./table_numbers { parse_size, parse_turnout }
 import ./table_problem { Problem }
@@ -24,8 +25,8 @@ pub fn parse(text: Str, sent: [Text] = [], only: Selection? = none) -> Election 
 fn read_precincts(text: Str, sent: [Text], only: Selection?) -> List<Precinct> {
   // The filter is the one for this selection, on this table's columns.
   claim before RowFilter.admit(filter, _) {
-    any Columns.find(names, _, _) returned _ {
-      only is some(selection) and filter.follows(names, selection)
+    any Columns.find(headings, _) returned _ {
+      only is some(selection) and filter.follows(headings, selection)
     }
   }
 
@@ -47,20 +48,20 @@ fn read_precincts(text: Str, sent: [Text], only: Selection?) -> List<Precinct> {
   // `named_reader` would refuse a repeated name even among the columns that aren't used.
   var reader = csv.reader(text, ',')
   if not reader.next() { fail Problem.no_column("size") }
-  names = reader.row.map(name => column_key(name))
-  columns = Columns.find(names, sent, reader.line)
-  var filter: RowFilter? = if only is some(selection) { RowFilter(names, selection) } else { none }
+  headings = Headings { cells: reader.row, line: reader.line }
+  columns = Columns.find(headings, sent)
+  var filter = only.map(selection => RowFilter(headings, selection))
 
   var precincts = List<Precinct>()
   while reader.next() {
     invariant if only is some(selection) {
-      filter is some(rows) and rows.follows(names, selection)
+      filter is some(rows) and rows.follows(headings, selection)
     } else {
       filter is none
     }
 
     if is_headings(reader.row) { fail Problem.second_headings(reader.line) }
-    if reader.row.size != names.size {
+    if reader.row.size != headings.cells.size {
       // It's no use mending a row that would then be refused anyway.
       if only is none and is_totals(reader.row) { fail Problem.row_of_totals(reader.line) }
 
@@ -77,20 +78,6 @@ fn read_precincts(text: Str, sent: [Text], only: Selection?) -> List<Precinct> {
   precincts
 }
 
-fn column_key(name: Str) -> Text { name.trim().lower_ascii() }
-
-fn is_headings(row: [Text]) -> Bool { has_heading(row, "size") and has_heading(row, "turnout") }
-
-fn has_heading(row: [Text], name: Str) -> Bool {
-  for place, cell in row {
-    // Where two files were joined, the second one's byte-order mark is left in its first cell.
-    heading: Str = if place == 0 { cell.trim_prefix("\u{feff}") } else { cell }
-    if heading.trim().equals_no_case_ascii(name) { return true }
-  }
-
-  false
-}
-
 fn is_totals(row: [Text]) -> Bool {
   first = row.first() else return false
   label = first.trim().lower_ascii()
@@ -101,13 +88,18 @@ fn is_totals(row: [Text]) -> Bool {
 type Columns { size: Size, turnout: Size, sent: List<Size> }
   claim @size != @turnout and not @sent.has(@turnout)
 
-fn Columns.find(names: [Text], sent: [Text], line: Size) -> Columns {
-  claim if succeeds { names[result.turnout] == "turnout" }
+fn Columns.find(headings: Headings, sent: [Text]) -> Columns {
+  claim if succeeds { is_heading(headings.cells[result.turnout], "turnout") }
 
-  size = find_column(names, "size", line)
-  turnout = find_column(names, "turnout", line)
+  size = headings.find("size")
+  turnout = headings.find("turnout")
   var places = List<Size>()
-  for name in sent { places.push(find_sent_column(names, name)) }
+  for name in sent {
+    if name.is_blank() { fail Problem.blank_sent_name }
+    if is_heading(name, "turnout") { fail Problem.turnout_sent }
+    places.push(headings.find(name))
+  }
+
   Columns { size, turnout, sent: places }
 }
 
@@ -152,20 +144,20 @@ pub proof fn line_is_only_a_label(columns: Columns, row: [Text], line: Size, oth
 // has had so far.
 type RowFilter { column: Text, place: Size, values: Set<Text>, unmatched: Set<Text> }
 
-spec fn RowFilter.follows(self, names: [Text], only: Selection) -> Bool {
-  @place < names.size
-    and names[@place] == column_key(only.column)
-    and names[@place] != "turnout"
+spec fn RowFilter.follows(self, headings: Headings, only: Selection) -> Bool {
+  @place < headings.cells.size
+    and is_heading(headings.cells[@place], only.column.trim())
+    and not is_heading(headings.cells[@place], "turnout")
     and every value: Text { @values.has(value) == only.values.has(value) }
 }
 
-fn RowFilter.new(names: [Text], only: Selection) -> RowFilter {
+fn RowFilter.new(headings: Headings, only: Selection) -> RowFilter {
   claim if succeeds {
-    result.follows(names, only) and result.unmatched == result.values
+    result.follows(headings, only) and result.unmatched == result.values
   }
 
-  if column_key(only.column) == "turnout" { fail Problem.turnout_selected }
-  place = find_typed_column(names, only.column)
+  if is_heading(only.column, "turnout") { fail Problem.turnout_selected }
+  place = headings.find(only.column)
   values = Set.of(only.values)
   RowFilter { column: only.column, place, values, unmatched: values }
 }
@@ -190,25 +182,4 @@ fn RowFilter.check_all_matched(self) {
 
   if @unmatched.is_empty() { return }
   fail Problem.unmatched_values(@column, @values.keys().filter(value => @unmatched.has(value)))
-}
-
-fn find_sent_column(names: [Text], typed: Str) -> Size {
-  wanted = column_key(typed)
-  if wanted.is_blank() { fail Problem.blank_sent_name }
-  if wanted == "turnout" { fail Problem.turnout_sent }
-  find_typed_column(names, typed)
-}
-
-fn find_typed_column(names: [Text], typed: Str) -> Size {
-  wanted = column_key(typed)
-  if names.count(name => name == wanted) > 1 { fail Problem.ambiguous_name(typed) }
-  names.find_where(name => name == wanted) else fail Problem.no_column(typed)
-}
-
-fn find_column(names: [Text], wanted: Str, line: Size) -> Size {
-  if names.count(name => name == wanted) > 1 {
-    fail csv.ParseError { line, kind: :duplicate_column }
-  }
-
-  names.find_where(name => name == wanted) else fail Problem.no_column(wanted)
 }

@@ -42,9 +42,10 @@ test "only the two columns matter, whatever stands around them, and neither may 
   table.write_row(headings)
   table.write_row(cells)
   line = 2 + headings.sum(heading => heading.count("\n"))
-  keys = ([copy cells[0].trim_prefix("\u{feff}")] + cells[1..]).map(cell => column_key(cell))
+  keys =
+    ([copy cells[0].trim_prefix("\u{feff}")] + cells[1..]).map(cell => cell.trim().lower_ascii())
   if is_ambiguous {
-    expect parse(table.take_text()) fails :not_csv(csv.ParseError { kind: :duplicate_column, .. })
+    expect parse(table.take_text()) fails :repeated_column("size" | "turnout", 1)
   } else if keys.has("size") and keys.has("turnout") {
     expect parse(table.take_text()) fails :second_headings(named) and named == line
   } else if cells[0].trim().upper_ascii().trim_suffix("S").ends_with("TOTAL") {
@@ -97,8 +98,8 @@ test "a table that can't be used says why" {
   expect parse("size,turnout\n") fails :no_precincts
   expect parse("size,turnout\n1,200,0.5\n") fails :not_csv(_)
   expect parse("size,turnout,name\n1,0.5\n") fails :not_csv(_)
-  expect parse("size,Size,turnout\n1,2,0.5\n") fails :not_csv(_)
-  expect parse("size,turnout,turnout\n1,1,0.5\n") fails :not_csv(_)
+  expect parse("size,Size,turnout\n1,2,0.5\n") fails :repeated_column("size", 1)
+  expect parse("size,turnout,turnout\n1,1,0.5\n") fails :repeated_column("turnout", 1)
   expect parse("size,turnout\n9223372036854775807,1\n") fails :too_many_ballots
 }
 
@@ -124,7 +125,7 @@ test "a column that can't be sent is refused" {
   expect parse(table, ["size", each("", " ")]) fails :blank_sent_name
   expect parse(table, ["size", each("turnout", " TurnOut ")]) fails :turnout_sent
   expect parse(table, ["Ward"]) fails :no_column("Ward")
-  expect parse(table, ["notes"]) fails :ambiguous_name("notes")
+  expect parse(table, ["notes"]) fails :repeated_column("notes", 1)
 }
 
 test "a cell that would split a line of the input is refused, but only if it's sent" {
@@ -163,7 +164,7 @@ test "a row that's left out has to be well-formed, but its cells aren't checked"
 test "a column that can't select is refused" {
   table = "size,turnout,notes,Notes\n1,1,a,a\n"
   expect lines_kept(table, "Ward=a") fails Problem(:no_column("Ward"))
-  expect lines_kept(table, "notes=a") fails Problem(:ambiguous_name("notes"))
+  expect lines_kept(table, "notes=a") fails Problem(:repeated_column("notes", 1))
   expect lines_kept(table, each("turnout=1", " TurnOut =1")) fails Problem(:turnout_selected)
 }
 

@@ -2,7 +2,8 @@
 import csv
 import system
 import ./election { Election, Precinct }
-import ./headings { Headings, is_heading, is_headings }
+import ./headings { Headings, column_key, is_headings }
+import ./row_filter { RowFilter }
 import ./selection { Selection }
 import ./table_numbers { parse_size, parse_turnout }
 import ./table_problem { Problem }
@@ -48,7 +49,7 @@ fn read_precincts(text: Str, sent: [Text], only: Selection?) -> List<Precinct> {
   // `named_reader` would refuse a repeated name even among the columns that aren't used.
   var reader = csv.reader(text, ',')
   if not reader.next() { fail Problem.no_column("size") }
-  headings = Headings { cells: reader.row, line: reader.line }
+  headings = Headings(reader.row, reader.line)
   columns = Columns.find(headings, sent)
   var filter = only.map(selection => RowFilter(headings, selection))
 
@@ -60,22 +61,39 @@ fn read_precincts(text: Str, sent: [Text], only: Selection?) -> List<Precinct> {
       filter is none
     }
 
-    if is_headings(reader.row) { fail Problem.second_headings(reader.line) }
-    if reader.row.size != headings.cells.size {
-      // It's no use mending a row that would then be refused anyway.
-      if only is none and is_totals(reader.row) { fail Problem.row_of_totals(reader.line) }
-
-      fail csv.ParseError { line: reader.line, kind: :wrong_cell_count }
+    if read_row(columns, edit filter, reader.row, reader.line) is some(precinct) {
+      precincts.push(precinct)
     }
-
-    // A spreadsheet saves a blank row as a line of commas.
-    if reader.row.all(cell => cell.is_blank()) { continue }
-    if edit filter is some(rows) and not rows.admit(reader.row) { continue }
-    precincts.push(columns.read(reader.row, reader.line))
   }
 
   if filter is some(rows) { rows.check_all_matched() }
   precincts
+}
+
+// Returns none for a row that's passed over. The first of these that applies settles a row:
+// 1. A second row of headings is refused, even if `--only` would leave it out.
+// 2. A blank row is passed over.
+// 3. With `--only`, a row is refused if it has the wrong number of cells, since the filter could
+//    then read the wrong one. Otherwise it's passed over unless the filter admits it.
+// 4. A row of totals is refused, whatever else is wrong with it, since mending that wouldn't help.
+// 5. A row is refused for its number of cells, its size, its turnout or a sent cell, in that order.
+// `Columns.read` takes the last two steps.
+inline fn read_row(
+  columns: Columns,
+  edit filter: RowFilter?,
+  row: [Text],
+  line: Size,
+) -> Precinct? {
+  if is_headings(row) { fail Problem.second_headings(line) }
+
+  // A spreadsheet saves a blank row as a full line of commas.
+  if row.size == columns.count and row.all(cell => cell.is_blank()) { return none }
+  if edit filter is some(rows) {
+    columns.check_cell_count(row, line)
+    if not rows.admit(row) { return none }
+  }
+
+  columns.read(row, line)
 }
 
 fn is_totals(row: [Text]) -> Bool {
@@ -84,23 +102,23 @@ fn is_totals(row: [Text]) -> Bool {
   label.ends_with("total") or label.ends_with("totals")
 }
 
-// The places in a row of the cells that are used.
-type Columns { size: Size, turnout: Size, sent: List<Size> }
+// How many cells a row has, and the places of those that are used.
+type Columns { count: Size, size: Size, turnout: Size, sent: List<Size> }
   claim @size != @turnout and not @sent.has(@turnout)
 
 fn Columns.find(headings: Headings, sent: [Text]) -> Columns {
-  claim if succeeds { is_heading(headings.cells[result.turnout], "turnout") }
+  claim if succeeds { headings.keys[result.turnout] == "turnout" }
 
   size = headings.find("size")
   turnout = headings.find("turnout")
   var places = List<Size>()
   for name in sent {
     if name.is_blank() { fail Problem.blank_sent_name }
-    if is_heading(name, "turnout") { fail Problem.turnout_sent }
+    if column_key(name) == "turnout" { fail Problem.turnout_sent }
     places.push(headings.find(name))
   }
 
-  Columns { size, turnout, sent: places }
+  Columns { count: headings.keys.size, size, turnout, sent: places }
 }
 
 fn Columns.read(self, row: [Text], line: Size) -> Precinct {
@@ -114,6 +132,7 @@ fn Columns.read(self, row: [Text], line: Size) -> Precinct {
   }
 
   if is_totals(row) { fail Problem.row_of_totals(line) }
+  @check_cell_count(row, line)
   size = parse_size(row[@size].trim()) else fail Problem.bad_size(line)
   turnout = parse_turnout(row[@turnout].trim()) else fail Problem.bad_turnout(line)
   cells = @sent.map(place => system.raw_name_bytes(row[place].trim()))
@@ -122,6 +141,10 @@ fn Columns.read(self, row: [Text], line: Size) -> Precinct {
   }
 
   Precinct { size, turnout, line, cells }
+}
+
+fn Columns.check_cell_count(self, row: [Text], line: Size) {
+  if row.size != @count { fail Problem.wrong_cell_count(line) }
 }
 
 // A row's turnout has no say in the size or the cells that a scheme is sent.
@@ -138,48 +161,4 @@ pub proof fn line_is_only_a_label(columns: Columns, row: [Text], line: Size, oth
   claim if columns.read(row, line) returns a and columns.read(row, other_line) returns b {
     a.line == line and b == Precinct { ..a, line: other_line }
   }
-}
-
-// Picks out a selection's rows. `place` is its column, and `unmatched` has the values that no row
-// has had so far.
-type RowFilter { column: Text, place: Size, values: Set<Text>, unmatched: Set<Text> }
-
-spec fn RowFilter.follows(self, headings: Headings, only: Selection) -> Bool {
-  @place < headings.cells.size
-    and is_heading(headings.cells[@place], only.column.trim())
-    and not is_heading(headings.cells[@place], "turnout")
-    and every value: Text { @values.has(value) == only.values.has(value) }
-}
-
-fn RowFilter.new(headings: Headings, only: Selection) -> RowFilter {
-  claim if succeeds {
-    result.follows(headings, only) and result.unmatched == result.values
-  }
-
-  if is_heading(only.column, "turnout") { fail Problem.turnout_selected }
-  place = headings.find(only.column)
-  values = Set.of(only.values)
-  RowFilter { column: only.column, place, values, unmatched: values }
-}
-
-// Returns whether the row is kept.
-fn RowFilter.admit(edit self, row: [Text]) -> Bool {
-  // Only the cell in that column has a say, and it marks off only its own value.
-  claim result == @values.has(row[@place].trim())
-  claim @place == old @place and identical(@values, old @values)
-  claim every value: Text {
-    @unmatched.has(value) == ((old @unmatched).has(value) and value != row[@place].trim())
-  }
-
-  cell = row[@place].trim()
-  @unmatched.swap_remove(cell)
-  @values.has(cell)
-}
-
-// A typing slip in one value would otherwise drop its precincts unnoticed.
-fn RowFilter.check_all_matched(self) {
-  claim succeeds == @unmatched.is_empty()
-
-  if @unmatched.is_empty() { return }
-  fail Problem.unmatched_values(@column, @values.keys().filter(value => @unmatched.has(value)))
 }

@@ -96,8 +96,8 @@ test "a table that can't be used says why" {
   expect parse("") fails :no_column("size")
   expect parse("size,voted\n5,1\n") fails :no_column("turnout")
   expect parse("size,turnout\n") fails :no_precincts
-  expect parse("size,turnout\n1,200,0.5\n") fails :not_csv(_)
-  expect parse("size,turnout,name\n1,0.5\n") fails :not_csv(_)
+  expect parse("size,turnout\n1,200,0.5\n") fails :wrong_cell_count(2)
+  expect parse("size,turnout,name\n1,0.5\n") fails :wrong_cell_count(2)
   expect parse("size,Size,turnout\n1,2,0.5\n") fails :repeated_column("size", 1)
   expect parse("size,turnout,turnout\n1,1,0.5\n") fails :repeated_column("turnout", 1)
   expect parse("size,turnout\n9223372036854775807,1\n") fails :too_many_ballots
@@ -153,7 +153,11 @@ test "a row that's left out has to be well-formed, but its cells aren't checked"
     :bad_size(3) | :bad_turnout(3) | :bad_sent_cell(3) | :too_many_ballots
   )
 
-  for malformed in ["4,1", "1,250,1,b", "4,1,b\"c", "4,1,\"b"] {
+  for ragged in ["4,1", "1,250,1,b"] {
+    expect lines_kept("{table}B,{ragged}\n", "ward=A") fails Problem(:wrong_cell_count(3))
+  }
+
+  for malformed in ["4,1,b\"c", "4,1,\"b"] {
     expect lines_kept("{table}B,{malformed}\n", "ward=A") fails Problem(:not_csv(csv.ParseError {
       line: 3,
       ..,

@@ -5,6 +5,7 @@ pub type Problem =
   | not_csv(csv.ParseError)
   | no_column(Text)
   | repeated_column(name: Text, line: Size)
+  | wrong_cell_count(line: Size)
   | bad_size(line: Size)
   | bad_turnout(line: Size)
   | row_of_totals(line: Size)
@@ -23,6 +24,7 @@ pub fn Problem.message(self) -> Text {
     :no_column(name) => "the first line names no column \"{name}\""
     :repeated_column("size" | "turnout", line) => "line {line}: two columns have the same name"
     :repeated_column(name, _) => "the first line names more than one column \"{name}\""
+    :wrong_cell_count(line) => "line {line}: a row has a different number of cells than the header"
     :bad_size(line) => "line {line}: the size must be a whole number, 0 or more"
     :bad_turnout(line) => "line {line}: the turnout must be from 0 to 1, with up to 6 decimals, "
       + "or from 0% to 100%, with up to 4"

@@ -1,18 +1,16 @@
 // These tests run the real main on a simulated machine, with scripted schemes.
 import exec { Script }
 import server/scenarios { CommandResult, run_command, start_command, write_file }
-import ./end_to_end/helpers { Percent, Small, cells_in, printing, section }
-
-const race = "-p precincts.csv -c Ann,Bo -t 10s"
+import ./end_to_end/helpers { Percent, Small, cells_in, expect_refusal, miscounts, printing }
+import ./end_to_end/helpers { race, section, sound_counts, usual_table }
 
 pub fn with_tool(scene: fn()) {
-  table = "name,size,turnout\nMill,10,50%\nDock,3,1\nPark,10,0.25\n"
-  scenarios.run(main, autostart: false, files: [("precincts.csv", table)], scene)
+  scenarios.run(main, autostart: false, files: [("precincts.csv", usual_table)], scene)
 }
 
 test "a sound scheme is reported, and its exit is logged" with scenarios {
   with_tool(() => {
-    Exec.register("./swap", printing("2 1\n1 2\n5 5\n5 5\n"))
+    Exec.register("./swap", printing(sound_counts))
     expect run_command("{race} swap") == CommandResult {
       stdout: """
         2 candidates, 3 precincts, 10.50 ballots expected
@@ -36,9 +34,9 @@ test "a sound scheme is reported, and its exit is logged" with scenarios {
 
 test "excluded schemes are named, and none of their numbers appear" with scenarios {
   with_tool(() => {
-    Exec.register("./crash", printing("2 1\n1 2\n5 5\n5 5\n", code: 3))
-    Exec.register("./slow", printing("2 1\n1 2\n5 5\n5 5\n", delay: 11s))
-    Exec.register("./wrong", printing("2 1\n1 2\n5 5\n5 4\n"))
+    Exec.register("./crash", printing(sound_counts, code: 3))
+    Exec.register("./slow", printing(sound_counts, delay: 11s))
+    Exec.register("./wrong", printing(miscounts))
     ran = run_command("{race} wrong slow crash")
     expect ran.exit_code == 1
     expect ran.stdout == """
@@ -58,7 +56,7 @@ test "excluded schemes are named, and none of their numbers appear" with scenari
 test "a scheme that overruns its limit while the simulator is suspended has timed out"
     with scenarios {
   with_tool(() => {
-    Exec.register("./slow", printing("2 1\n1 2\n5 5\n5 5\n", delay: 5s))
+    Exec.register("./slow", printing(sound_counts, delay: 5s))
     process = start_command("-p precincts.csv -c Ann,Bo -t 2s slow")
     scenarios.wait(500ms)
     scenarios.main_host().pause(6s)
@@ -67,10 +65,10 @@ test "a scheme that overruns its limit while the simulator is suspended has time
   })
 }
 
-table Answer | output: Str            | code: Int | reason: Str {
-  right      | "2 1\n1 2\n5 5\n5 5\n" | 0         | ""
-  crash      | "2 1\n1 2\n5 5\n5 5\n" | 3         | "it exited with code 3"
-  miscount   | "2 1\n1 2\n5 5\n5 4\n" | 0         | "for size 10, the counts for Bo add up to 9"
+table Answer | output: Str  | code: Int | reason: Str {
+  right      | sound_counts | 0         | ""
+  crash      | sound_counts | 3         | "it exited with code 3"
+  miscount   | miscounts    | 0         | "for size 10, the counts for Bo add up to 9"
 }
 
 test "a scheme times out just if it isn't seen to end within its limit, whatever the pause" (
@@ -101,7 +99,7 @@ test "a scheme times out just if it isn't seen to end within its limit, whatever
 
 test "a pause at any point while the schemes start gives none of them extra time" with scenarios {
   with_tool(() => {
-    Exec.register("./slow", Script { steps: [:sleep(5s), :stdout(Answer.right.output)] })
+    Exec.register("./slow", Script { steps: [:sleep(5s), :stdout(sound_counts)] })
     process = start_command("-p precincts.csv -c Ann,Bo -t 2s -j 2 slow slow")
     scenarios.wait(1ms * each(0..30))
     scenarios.main_host().pause(6s)
@@ -141,29 +139,29 @@ test "input that can't be used is refused before any scheme starts" with scenari
       ("-p split.csv -c Ann,Bo -t 1s --send ward --by-precinct a", "split.csv: line 3: "),
     ]
 
-    for (arguments, message) in cases {
-      ran = run_command(arguments)
-      expect ran.exit_code == 2 and ran.stdout == "" and ran.stderr.contains(message)
-    }
-
-    expect Exec.calls.is_empty()
+    for (arguments, message) in cases { expect_refusal(arguments, message) }
   })
 }
 
 test "an option that's given twice is refused, and neither value is dropped" with scenarios {
   with_tool(() => {
     write_file("north.csv", "size,turnout\n7,1\n")
-    ran = run_command(
-      "{each("-p north.csv", "-c Cy", "-t 1s", "-j 1 -j 2", "--send name --send size", "--detail --detail")} {race} a"
+    repeat = each(
+      "-p north.csv",
+      "-c Cy",
+      "-t 1s",
+      "-j 1 -j 2",
+      "--send name --send size",
+      "--detail --detail",
     )
-    expect ran.exit_code == 2 and ran.stdout == "" and ran.stderr.contains("was given twice")
+    expect_refusal("{repeat} {race} a", "was given twice")
   })
 }
 
 test "a repeated --detail is named, and a scheme of that name isn't taken for one" with scenarios {
   with_tool(() => {
-    Exec.register("./--detail", printing("2 1\n1 2\n5 5\n5 5\n"))
-    expect run_command("--detail {race} a --detail").stderr.contains("--detail was given twice")
+    Exec.register("./--detail", printing(sound_counts))
+    expect_refusal("--detail {race} a --detail", "--detail was given twice")
     expect run_command("--detail {race} -- --detail").exit_code == 0
   })
 }
@@ -329,7 +327,7 @@ test "a reason names the position that doesn't add up, or the line that isn't co
 
 test "a report that can't be written exits with 3" with scenarios {
   with_tool(() => {
-    Exec.register("./swap", printing("2 1\n1 2\n5 5\n5 5\n", delay: 1s))
+    Exec.register("./swap", printing(sound_counts, delay: 1s))
     process = start_command("{race} swap")
     process.close_output()
     expect process.wait_for_exit(1m) == 3
@@ -354,9 +352,9 @@ fn taking_turns(sizes: [Int]) -> Script {
 test "one file may be run both ways, and both are in one ranking" with scenarios {
   with_tool(() => {
     write_file("p.csv", "size,turnout\n1000,60%\n400,50%\n1000,45%\n200,0.75\n")
-    Exec.register_once("/bin/sh", taking_turns([200, 400, 1000]))
-    Exec.register_once("/bin/sh", taking_turns([1000, 400, 1000, 200]))
-    ran = run_command("-p p.csv -c Ann,Bo,Cy -t 5s /bin/sh --by-precinct /bin/sh")
+    Exec.register_once("./rotates", taking_turns([200, 400, 1000]))
+    Exec.register_once("./rotates", taking_turns([1000, 400, 1000, 200]))
+    ran = run_command("-p p.csv -c Ann,Bo,Cy -t 5s rotates --by-precinct rotates")
     expect ran.exit_code == 0
     expect Exec.stdin_of(0) == "200\n400\n1000\n"
     expect Exec.stdin_of(1) == "1000\n400\n1000\n200\n"
@@ -365,10 +363,10 @@ test "one file may be run both ways, and both are in one ranking" with scenarios
 
       Spread in first position, fairest scheme first
       Scheme                 Best-placed  Worst-placed  Spread  Of ballots  Widest at any position
-      /bin/sh (by precinct)  Ann          Bo               550      39.29%                     550
-      /bin/sh                Cy           Ann              900      64.29%                     900
+      rotates (by precinct)  Ann          Bo               550      39.29%                     550
+      rotates                Cy           Ann              900      64.29%                     900
 
-      Exposure under /bin/sh (by precinct)
+      Exposure under rotates (by precinct)
       Position      1      2      3  Total
       Ann         750    450    200  1,400
       Bo          200    750    450  1,400
@@ -376,7 +374,7 @@ test "one file may be run both ways, and both are in one ranking" with scenarios
       Total     1,400  1,400  1,400
       Spread      550    550    550
 
-      Exposure under /bin/sh
+      Exposure under rotates
       Position      1      2      3  Total
       Ann         150  1,050    200  1,400
       Bo          200    150  1,050  1,400
@@ -390,21 +388,20 @@ test "one file may be run both ways, and both are in one ranking" with scenarios
 
 test "a scheme straight after the value of --by-precinct is refused" with scenarios {
   with_tool(() => {
-    for path in ["/bin/sh", "/bin/false"] { Exec.register(path, printing("")) }
+    for path in ["./a", "./b"] { Exec.register(path, printing("")) }
     cases = [
-      ("--by-precinct=/bin/sh /bin/false", "/bin/false"),
-      ("--send name --detail --by-precinct /bin/sh /bin/sh", "/bin/sh"),
+      ("--by-precinct=a b", "b"),
+      ("--send name --detail --by-precinct a a", "a"),
       ("--by-precinct fewest.sh next.sh third.sh", "next.sh"),
     ]
 
     for (arguments, stray) in cases {
-      ran = run_command("{race} {arguments}")
-      expect ran.exit_code == 2 and ran.stdout == ""
-      expect ran.stderr.contains(stray) and ran.stderr.contains("--by-precinct")
-      expect ran.stderr.contains("Repeat the option, or put ordinary schemes first")
+      expect_refusal(
+        "{race} {arguments}",
+        "--by-precinct takes one scheme, but {stray} comes straight after its value. "
+          + "Repeat the option, or put ordinary schemes first",
+      )
     }
-
-    expect Exec.calls.is_empty()
   })
 }
 
@@ -445,11 +442,12 @@ test "a command line is refused if a scheme's kind is in doubt, and otherwise ea
 
   with_tool(() => {
     Exec.only_scripts = true
-    ran = run_command("{race} first {words.join(" ")}")
+    command_line = "{race} first {words.join(" ")}"
     if doubtful.first() is some(stray) {
-      expect ran.exit_code == 2 and ran.stderr.contains(stray) and Exec.calls.is_empty()
+      expect_refusal(command_line, stray)
     } else {
       // None of the files exists, so the report lists them all.
+      ran = run_command(command_line)
       expect Set.of(section(ran.stdout, "Excluded").map(line => cells_in(line)[0]))
         == expected.union(Set.of(["first"]))
     }
@@ -471,9 +469,9 @@ test "a precinct with no turnout is checked too, and is named by its row's line"
 
         """,
     )
-    Exec.register("/bin/sh", printing("5 5\n5 5\n5 5\n5 4\n3 3\n3 3\n"))
-    Exec.register("/bin/false", Script { code: 1 })
-    ran = run_command("-p p.csv -c Ann,Bo -t 5s --by-precinct /bin/sh --by-precinct /bin/false")
+    Exec.register("./miscounts", printing("5 5\n5 5\n5 5\n5 4\n3 3\n3 3\n"))
+    Exec.register("./crashes", Script { code: 1 })
+    ran = run_command("-p p.csv -c Ann,Bo -t 5s --by-precinct miscounts --by-precinct crashes")
     expect ran.exit_code == 1
     expect ran.stdout == """
       2 candidates, 3 precincts, 8 ballots expected
@@ -481,8 +479,8 @@ test "a precinct with no turnout is checked too, and is named by its row's line"
       No scheme is left to compare.
 
       Excluded
-      /bin/false (by precinct)  it exited with code 1
-      /bin/sh (by precinct)     for the precinct on line 5 (size 10), the counts for Bo add up to 9
+      crashes (by precinct)    it exited with code 1
+      miscounts (by precinct)  for the precinct on line 5 (size 10), the counts for Bo add up to 9
 
       """
   })
@@ -491,8 +489,8 @@ test "a precinct with no turnout is checked too, and is named by its row's line"
 test "too much output is worded for each kind" with scenarios {
   with_tool(() => {
     write_file("p.csv", "size,turnout\n4,0.5\n")
-    Exec.register("/bin/sh", printing("2 2\n2 2\n2 2\n"))
-    ran = run_command("-p p.csv -c Ann,Bo -t 5s /bin/sh --by-precinct /bin/sh")
+    Exec.register("./babbles", printing("2 2\n2 2\n2 2\n"))
+    ran = run_command("-p p.csv -c Ann,Bo -t 5s babbles --by-precinct babbles")
     expect ran.exit_code == 1
     expect ran.stdout == """
       2 candidates, 1 precinct, 2 ballots expected
@@ -500,8 +498,8 @@ test "too much output is worded for each kind" with scenarios {
       No scheme is left to compare.
 
       Excluded
-      /bin/sh                it printed more after the counts for the last size
-      /bin/sh (by precinct)  it printed more after the counts for the last precinct
+      babbles                it printed more after the counts for the last size
+      babbles (by precinct)  it printed more after the counts for the last precinct
 
       """
   })
@@ -535,9 +533,9 @@ test "the detail has each precinct's line and sent cells, under the headings as 
 
         """,
     )
-    Exec.register("/bin/sh", printing("2400 0\n0 2400\n0 400\n400 0\n0 30\n30 0\n400 0\n0 400\n"))
+    Exec.register("./rotates", printing("2400 0\n0 2400\n0 400\n400 0\n0 30\n30 0\n400 0\n0 400\n"))
     ran = run_command(
-      "-p p.csv -c Ann,Bo -t 5s --send 'District, precinct' --detail --by-precinct /bin/sh"
+      "-p p.csv -c Ann,Bo -t 5s --send 'District, precinct' --detail --by-precinct rotates"
     )
     expect ran.exit_code == 0
     expect Exec.stdin_of(0)
@@ -547,16 +545,16 @@ test "the detail has each precinct's line and sent cells, under the headings as 
 
       Spread in first position, fairest scheme first
       Scheme                 Best-placed  Worst-placed  Spread  Of ballots  Widest at any position
-      /bin/sh (by precinct)  Ann          Bo             1,270      83.01%                   1,270
+      rotates (by precinct)  Ann          Bo             1,270      83.01%                   1,270
 
-      Exposure under /bin/sh (by precinct)
+      Exposure under rotates (by precinct)
       Position      1      2  Total
       Ann       1,400    130  1,530
       Bo          130  1,400  1,530
       Total     1,530  1,530
       Spread    1,270  1,270
 
-      First position in each precinct under /bin/sh (by precinct)
+      First position in each precinct under rotates (by precinct)
       Line   District  precinct           Ann   Bo  Total
       2      North     Mill Road, East  1,200    0  1,200
       3      South     Dockside             0  100    100
@@ -571,40 +569,40 @@ test "the detail has each precinct's line and sent cells, under the headings as 
 test "both kinds have a detail, whose amounts count toward the decimals" with scenarios {
   with_tool(() => {
     write_file("p.csv", "size,turnout,ward\n5,0.5,A\n4,1,A\n5,0.5,B\n")
-    Exec.register_once("/bin/sh", printing("2 2\n2 2\n3 2\n2 3\n"))
-    Exec.register_once("/bin/sh", printing("3 2\n2 3\n2 2\n2 2\n3 2\n2 3\n"))
-    ran = run_command("-p p.csv -c Ann,Bo -t 5s --send ward --by-precinct /bin/sh --detail /bin/sh")
+    Exec.register_once("./rotates", printing("2 2\n2 2\n3 2\n2 3\n"))
+    Exec.register_once("./rotates", printing("3 2\n2 3\n2 2\n2 2\n3 2\n2 3\n"))
+    ran = run_command("-p p.csv -c Ann,Bo -t 5s --send ward --by-precinct rotates --detail rotates")
     expect ran.exit_code == 0
     expect ran.stdout == """
       2 candidates, 3 precincts, 9.0 ballots expected
 
       Spread in first position, fairest scheme first
       Scheme                 Best-placed  Worst-placed  Spread  Of ballots  Widest at any position
-      /bin/sh                Ann          Bo               1.0      11.12%                     1.0
-      /bin/sh (by precinct)  Ann          Bo               1.0      11.12%                     1.0
+      rotates                Ann          Bo               1.0      11.12%                     1.0
+      rotates (by precinct)  Ann          Bo               1.0      11.12%                     1.0
 
-      Exposure under /bin/sh
+      Exposure under rotates
       Position    1    2  Total
       Ann       5.0  4.0    9.0
       Bo        4.0  5.0    9.0
       Total     9.0  9.0
       Spread    1.0  1.0
 
-      First position in each precinct under /bin/sh
+      First position in each precinct under rotates
       Line   ward  Ann   Bo  Total
       2      A     1.5  1.0    2.5
       3      A     2.0  2.0    4.0
       4      B     1.5  1.0    2.5
       Total        5.0  4.0    9.0
 
-      Exposure under /bin/sh (by precinct)
+      Exposure under rotates (by precinct)
       Position    1    2  Total
       Ann       5.0  4.0    9.0
       Bo        4.0  5.0    9.0
       Total     9.0  9.0
       Spread    1.0  1.0
 
-      First position in each precinct under /bin/sh (by precinct)
+      First position in each precinct under rotates (by precinct)
       Line   ward  Ann   Bo  Total
       2      A     1.5  1.0    2.5
       3      A     2.0  2.0    4.0
@@ -618,27 +616,27 @@ test "both kinds have a detail, whose amounts count toward the decimals" with sc
 test "an excluded scheme has no detail" with scenarios {
   with_tool(() => {
     write_file("p.csv", "size,turnout,ward\n4,0.5,A\n10,1,B\n10,0.5,B\n")
-    Exec.register("/bin/sh", printing("2 2\n2 2\n6 4\n4 6\n"))
-    ran = run_command("-p p.csv -c Ann,Bo -t 5s --send ward --detail /bin/sh --by-precinct /bin/sh")
+    Exec.register("./rotates", printing("2 2\n2 2\n6 4\n4 6\n"))
+    ran = run_command("-p p.csv -c Ann,Bo -t 5s --send ward --detail rotates --by-precinct rotates")
     expect ran.exit_code == 1
     expect ran.stdout == """
       2 candidates, 3 precincts, 17 ballots expected
 
       Spread in first position, fairest scheme first
       Scheme   Best-placed  Worst-placed  Spread  Of ballots  Widest at any position
-      /bin/sh  Ann          Bo                 3      17.65%                       3
+      rotates  Ann          Bo                 3      17.65%                       3
 
       Excluded
-      /bin/sh (by precinct)  its output ended without all the counts for the precinct on line 4 (size 10)
+      rotates (by precinct)  its output ended without all the counts for the precinct on line 4 (size 10)
 
-      Exposure under /bin/sh
+      Exposure under rotates
       Position   1   2  Total
       Ann       10   7     17
       Bo         7  10     17
       Total     17  17
       Spread     3   3
 
-      First position in each precinct under /bin/sh
+      First position in each precinct under rotates
       Line   ward  Ann  Bo  Total
       2      A       1   1      2
       3      B       6   4     10
@@ -675,10 +673,10 @@ const county = """
 test "both kinds of scheme are asked about just the selected precincts" with scenarios {
   with_tool(() => {
     write_file("p.csv", county)
-    Exec.register_once("/bin/sh", printing("400 0\n0 400\n0 1000\n1000 0\n"))
-    Exec.register_once("/bin/sh", printing("1000 0\n0 1000\n0 400\n400 0\n400 0\n0 400\n"))
+    Exec.register_once("./rotates", printing("400 0\n0 400\n0 1000\n1000 0\n"))
+    Exec.register_once("./rotates", printing("1000 0\n0 1000\n0 400\n400 0\n400 0\n0 400\n"))
     ran = run_command(
-      "-p p.csv -c Ann,Bo -t 5s --only district=North /bin/sh --by-precinct /bin/sh"
+      "-p p.csv -c Ann,Bo -t 5s --only district=North rotates --by-precinct rotates"
     )
     expect ran.exit_code == 0
     expect Exec.stdin_of(0) == "400\n1000\n" and Exec.stdin_of(1) == "1000\n400\n400\n"
@@ -688,17 +686,17 @@ test "both kinds of scheme are asked about just the selected precincts" with sce
 
       Spread in first position, fairest scheme first
       Scheme                 Best-placed  Worst-placed  Spread  Of ballots  Widest at any position
-      /bin/sh                Bo           Ann              300      33.34%                     300
-      /bin/sh (by precinct)  Ann          Bo               500      55.56%                     500
+      rotates                Bo           Ann              300      33.34%                     300
+      rotates (by precinct)  Ann          Bo               500      55.56%                     500
 
-      Exposure under /bin/sh
+      Exposure under rotates
       Position    1    2  Total
       Ann       300  600    900
       Bo        600  300    900
       Total     900  900
       Spread    300  300
 
-      Exposure under /bin/sh (by precinct)
+      Exposure under rotates (by precinct)
       Position    1    2  Total
       Ann       700  200    900
       Bo        200  700    900
@@ -725,10 +723,10 @@ test "the selection is reported as typed, and the detail has the file's own line
 
         """,
     )
-    Exec.register("/bin/sh", printing("875 0\n0 875\n0 1250\n1250 0\n97 0\n0 97\n"))
+    Exec.register("./rotates", printing("875 0\n0 875\n0 1250\n1250 0\n97 0\n0 97\n"))
     only = "--only ' District = East , South'"
     ran = run_command(
-      "-p p.csv -c Ann,Bo -t 5s {only} --send precinct --detail --by-precinct /bin/sh"
+      "-p p.csv -c Ann,Bo -t 5s {only} --send precinct --detail --by-precinct rotates"
     )
     expect ran.exit_code == 0
     expect Exec.stdin_of(0) == "875\tOld Town\n1250\tHillcrest\n97\tFarm Lane\n"
@@ -738,16 +736,16 @@ test "the selection is reported as typed, and the detail has the file's own line
 
       Spread in first position, fairest scheme first
       Scheme                 Best-placed  Worst-placed  Spread  Of ballots  Widest at any position
-      /bin/sh (by precinct)  Ann          Bo                75       5.67%                      75
+      rotates (by precinct)  Ann          Bo                75       5.67%                      75
 
-      Exposure under /bin/sh (by precinct)
+      Exposure under rotates (by precinct)
       Position      1      2  Total
       Ann         700    625  1,325
       Bo          625    700  1,325
       Total     1,325  1,325
       Spread       75     75
 
-      First position in each precinct under /bin/sh (by precinct)
+      First position in each precinct under rotates (by precinct)
       Line   precinct   Ann   Bo  Total
       4      Old Town   700    0    700
       6      Hillcrest    0  625    625
@@ -775,9 +773,9 @@ test "values are compared exactly, and other rows need no size or turnout" with 
 
         """,
     )
-    Exec.register("/bin/sh", printing("2 2\n2 2\n3 2\n2 3\n"))
+    Exec.register("./rotates", printing("2 2\n2 2\n3 2\n2 3\n"))
     ran = run_command(
-      "-p p.csv -c Ann,Bo -t 5s --only ward=1,a=b,North --send ward --detail /bin/sh"
+      "-p p.csv -c Ann,Bo -t 5s --only ward=1,a=b,North --send ward --detail rotates"
     )
     expect ran.exit_code == 0
     expect ran.stdout == """
@@ -786,16 +784,16 @@ test "values are compared exactly, and other rows need no size or turnout" with 
 
       Spread in first position, fairest scheme first
       Scheme   Best-placed  Worst-placed  Spread  Of ballots  Widest at any position
-      /bin/sh  Ann          Bo               1.0      11.12%                     1.0
+      rotates  Ann          Bo               1.0      11.12%                     1.0
 
-      Exposure under /bin/sh
+      Exposure under rotates
       Position    1    2  Total
       Ann       5.0  4.0    9.0
       Bo        4.0  5.0    9.0
       Total     9.0  9.0
       Spread    1.0  1.0
 
-      First position in each precinct under /bin/sh
+      First position in each precinct under rotates
       Line   ward   Ann   Bo  Total
       3      1      1.5  1.0    2.5
       5      a=b    2.0  2.0    4.0
@@ -809,8 +807,8 @@ test "values are compared exactly, and other rows need no size or turnout" with 
 test "a reason names the file's own line, whatever was left out above it" with scenarios {
   with_tool(() => {
     write_file("p.csv", "ward,size,turnout\nA,7,0.5\nB,4,0.5\nA,9,1\nB,4,1\n")
-    Exec.register("/bin/sh", printing("3 1\n1 3\n"))
-    ran = run_command("-p p.csv -c Ann,Bo -t 5s --only ward=B /bin/sh --by-precinct /bin/sh")
+    Exec.register("./rotates", printing("3 1\n1 3\n"))
+    ran = run_command("-p p.csv -c Ann,Bo -t 5s --only ward=B rotates --by-precinct rotates")
     expect ran.exit_code == 1
     expect ran.stdout == """
       2 candidates, 2 precincts, 6.0 ballots expected
@@ -818,12 +816,12 @@ test "a reason names the file's own line, whatever was left out above it" with s
 
       Spread in first position, fairest scheme first
       Scheme   Best-placed  Worst-placed  Spread  Of ballots  Widest at any position
-      /bin/sh  Ann          Bo               3.0      50.00%                     3.0
+      rotates  Ann          Bo               3.0      50.00%                     3.0
 
       Excluded
-      /bin/sh (by precinct)  its output ended without all the counts for the precinct on line 5 (size 4)
+      rotates (by precinct)  its output ended without all the counts for the precinct on line 5 (size 4)
 
-      Exposure under /bin/sh
+      Exposure under rotates
       Position    1    2  Total
       Ann       4.5  1.5    6.0
       Bo        1.5  4.5    6.0
@@ -856,11 +854,8 @@ test "a selection that can't be used is refused before any scheme starts" with s
     ]
 
     for (arguments, message) in cases {
-      ran = run_command("-c Ann,Bo -t 5s -p {arguments} /bin/sh")
-      expect ran.exit_code == 2 and ran.stdout == "" and ran.stderr.contains(message)
+      expect_refusal("-c Ann,Bo -t 5s -p {arguments} a", message)
     }
-
-    expect Exec.calls.is_empty()
   })
 }
 
@@ -892,12 +887,11 @@ test "a row of totals is refused before any scheme starts" with scenarios {
     write_file("amid.csv", town.replace("Old", " North SUBTOTALS ,North,1401,57.14%\nOld"))
     Exec.register("./a", printing(""))
     for (arguments, line) in [("last.csv", 5), ("amid.csv --only district=North", 3)] {
-      ran = run_command("-c Ann,Bo -t 5s -p {arguments} a")
-      expect ran.exit_code == 2 and ran.stdout == ""
-      expect ran.stderr.contains("line {line}: this looks like a row of totals")
+      expect_refusal(
+        "-c Ann,Bo -t 5s -p {arguments} a",
+        "line {line}: this looks like a row of totals",
+      )
     }
-
-    expect Exec.calls.is_empty()
   })
 }
 
@@ -908,13 +902,12 @@ test "a second row of headings is refused, even if --only would leave it out" wi
     Exec.register("./a", printing(""))
     for options in ["--only district=North", ""] {
       for file in ["twice.csv", "swapped.csv"] {
-        ran = run_command("-c Ann,Bo -t 5s -p {file} {options} a")
-        expect ran.exit_code == 2 and ran.stdout == ""
-        expect ran.stderr.contains("line 5: this looks like a second row of headings")
+        expect_refusal(
+          "-c Ann,Bo -t 5s -p {file} {options} a",
+          "line 5: this looks like a second row of headings",
+        )
       }
     }
-
-    expect Exec.calls.is_empty()
   })
 }
 

@@ -6,6 +6,8 @@ import server/scenarios { run_command, write_file }
 import ../main { with_tool }
 import ./helpers { Percent, Small, cells_in, section }
 
+with scenarios
+
 type Hundredths = Decimal(2)
 type Fault = sound | crashes | hangs | miscounts | stops_early | babbles
 
@@ -190,7 +192,7 @@ test "the report matches the model, whatever order the schemes start and finish 
   jobs_again: Small,
   piece_size_again: Small,
   has_detail: Bool,
-) with scenarios {
+) {
   precincts = [first] + others.first_items(8)
   options = "{model_race}{if has_detail { " --detail" } else { "" }}"
   with_tool(() => {
@@ -218,7 +220,7 @@ test "the report matches the model, whatever order the schemes start and finish 
 test "three sound schemes are ranked as in the model, in any order on the command line" (
   precincts: [ModelPrecinct; 2],
   rotations: [(Small, Small, Small?); 3],
-) with scenarios {
+) {
   schemes = rotations.map(((offset, step, stride)) => {
     ModelScheme { offset, step, stride, fault: :sound, seconds: 0, seconds_again: 0 }
   })
@@ -236,7 +238,7 @@ test "a scheme that looks only at sizes has the same exposures and detail either
   precincts: [ModelPrecinct; 6],
   offset: Small,
   step: Small,
-) with scenarios {
+) {
   ordinary = ModelScheme { offset, step, stride: none, fault: :sound, seconds: 0, seconds_again: 0 }
   with_tool(() => {
     write_model_table(precincts)
@@ -258,7 +260,7 @@ test "a selection has the report of a table that's cut down by hand, and one lin
   rows: [(Ward, ModelPrecinct); 6],
   named_rows: [Small; 2],
   schemes: [ModelScheme; 2],
-) with scenarios {
+) {
   values = named_rows.map(at => wards[rows[at % rows.size].0])
   kept = rows.filter(row => values.has(wards[row.0])).map(row => row.1)
   lines = rows.map(((ward, precinct)) => "{precinct.size}, {wards[ward]} ,{precinct.percent}%\n")

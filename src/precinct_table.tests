@@ -1,4 +1,5 @@
 import ./election { SizeGroup, Turnout, one }
+import ./options { parse_selection }
 
 test "columns are found by name, in any order and case, and others are ignored" {
   election =
@@ -135,7 +136,7 @@ test "a cell that would split a line of the input is refused, but only if it's s
 }
 
 fn lines_kept(table: Str, only: Str, sent: [Text] = []) -> List<Int> {
-  parse(table, sent, Selection.parse(only)).precincts.map(precinct => Int(precinct.line))
+  parse(table, sent, parse_selection(only)).precincts.map(precinct => Int(precinct.line))
 }
 
 test "a selection compares trimmed cells exactly, and keeps the table's order and lines" {
@@ -194,7 +195,7 @@ test "a selection keeps just its rows, each with its own line, or names what it 
     missing.retain(value => value != ward)
   }
 
-  only = Selection.parse("ward={values.join(",")}")
+  only = parse_selection("ward={values.join(",")}")
   if missing.is_empty() {
     expect parse(table, [], only) == Election.of(kept)
   } else {
@@ -228,7 +229,7 @@ test "a table is refused at the first row of totals that's kept, and for no othe
 
   kept.push(1 + table.count("\n"))
   table.add("Dock,,N,4,1\n")
-  only: Selection? = if is_selected { Selection.parse("ward=N") } else { none }
+  only: Selection? = if is_selected { parse_selection("ward=N") } else { none }
   if totals.first() is some(line) {
     expect refusal(table, only).starts_with("line {line}: this looks like a row of totals")
   } else {
@@ -251,7 +252,7 @@ test "of several things that are wrong with a row, the first is named" {
   table = "name,ward,size,turnout\nMill,N,4,1\n"
   ragged = "line 3: a row has a different number of cells than the header"
   totals = "line 3: this looks like a row of totals, and not a precinct"
-  north = Selection.parse("ward=N")
+  north = parse_selection("ward=N")
   only = each(none, some(north))
   expect refusal("{table}Total,size,turnout", only).contains("a second row of headings")
   expect refusal("{table}Total,N,1,400,57.14%") == totals
@@ -295,7 +296,7 @@ test "a row that could head a table is refused as headings anywhere later, and n
   var lines: List<Text> = ["name,ward,size,turnout", "Mill,N,4,1", "Dock,S,4,1"]
   at = 1 + Int(place) % 3
   lines.insert(at, row)
-  only: Selection? = if is_selected { Selection.parse("ward=N") } else { none }
+  only: Selection? = if is_selected { parse_selection("ward=N") } else { none }
   message = refusal(lines.join("\n"), only)
   expect message.starts_with("line {at + 1}: this looks like a second row of headings")
     == could_head

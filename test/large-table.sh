@@ -1,9 +1,9 @@
 #!/bin/sh
 # Runs the built program on a million precincts, with 20,000 sizes and 20 candidates. The sizes and
 # the counts are both more than a pipe holds.
-set -eu
+. "$(dirname "$0")/helpers.sh"
 
-cp "$(dirname "$0")"/../examples/*.sh .
+cp "$examples"/*.sh .
 
 # Each size from 1 to 20,000 appears 50 times, in no order, and half of the voters turn out.
 awk 'BEGIN {
@@ -17,14 +17,10 @@ chmod +x unread.sh
 
 "$PROGRAM" -p precincts.csv -c "$(seq -s, -f 'C%g' 20)" -t 5m ./*.sh > out
 
-expect_line() {
-  grep -Eq -- "$1" out || { echo "expected '$1', but got: $(head out)"; exit 1; }
-}
-
 # The ballots are 25 * (1 + ... + 20,000). Rotating by ballot puts C1 first once more than C20 at
 # each of the 19,000 sizes that 20 doesn't divide, which is worth 25 * 19,000.
-expect_line '^20 candidates, 1,000,000 precincts, 5,000,250,000 ballots expected$'
-expect_line '^./by-ballot.sh +C1 +C20 +475,000 '
-expect_line '^./fixed.sh +C1 +C2 and 18 others +5,000,250,000 '
-expect_line '^./unread.sh +C1 +C2 and 18 others +5,000,250,000 '
+expect_line out '^20 candidates, 1,000,000 precincts, 5,000,250,000 ballots expected$'
+expect_line out '^./by-ballot.sh +C1 +C20 +475,000 '
+expect_line out '^./fixed.sh +C1 +C2 and 18 others +5,000,250,000 '
+expect_line out '^./unread.sh +C1 +C2 and 18 others +5,000,250,000 '
 [ "$(grep -Ec '^Total( +5,000,250,000){20}$' out)" = 4 ]

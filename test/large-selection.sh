@@ -1,9 +1,9 @@
 #!/bin/sh
 # Runs the built program on 10,000 of the 20,000 districts in a table of a million precincts, and
 # compares its report with that for a table that holds just those.
-set -eu
+. "$(dirname "$0")/helpers.sh"
 
-cp "$(dirname "$0")"/../examples/by-ballot.sh "$(dirname "$0")"/../examples/by-precinct/next-district.sh .
+cp "$examples"/by-ballot.sh "$examples"/by-precinct/next-district.sh .
 
 # The odd districts have no forecast.
 awk 'BEGIN {
@@ -15,9 +15,9 @@ awk 'BEGIN {
 }' > county.csv
 grep -v 'n/a$' county.csv > cut.csv
 
-race='-c Ann,Bo,Cy -t 5m --send district by-ballot.sh --by-precinct next-district.sh'
-"$PROGRAM" -p county.csv --only "district=$(seq -s, -f 'D%g' 0 2 19998)" $race > selected
-"$PROGRAM" -p cut.csv $race > by-hand
+options='-c Ann,Bo,Cy -t 5m --send district by-ballot.sh --by-precinct next-district.sh'
+"$PROGRAM" -p county.csv --only "district=$(seq -s, -f 'D%g' 0 2 19998)" $options > selected
+"$PROGRAM" -p cut.csv $options > by-hand
 
 grep -q '^3 candidates, 500,000 precincts, ' selected
 [ "$(sed -n 2p selected)" = "Only where district is $(seq -s ' or ' -f 'D%g' 0 2 19998)" ]

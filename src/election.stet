@@ -3,13 +3,13 @@ part proofs/election
 
 // Turnouts and expected ballots are whole numbers of millionths, so that no sum is ever rounded.
 pub const decimal_places = 6
-pub const one = 1_000_000
+pub const million = 1_000_000
 
 // A number of printed ballots. A precinct has one for each voter, so this is its size too.
 pub type Ballots = Int where it >= 0
 
 // The share of a precinct's ballots that are expected to be cast, in millionths.
-pub type Turnout = Int where 0 <= it <= one
+pub type Turnout = Int where 0 <= it <= million
 
 // `line` is the table's line on which the precinct's row begins, and `cells` are those that are
 // sent to a by-precinct scheme.

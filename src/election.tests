@@ -3,9 +3,9 @@ fn election_of(precincts: [(Ballots, Turnout)]) -> Election? {
 }
 
 test "precincts of one size are grouped, wherever they stand in the table" {
-  election = election_of([(10, 500_000), (4, one), (10, 250_000), (7, 0)]) else panic("it fits")
+  election = election_of([(10, 500_000), (4, million), (10, 250_000), (7, 0)]) else panic("it fits")
   expect election.groups == [
-    SizeGroup { size: 4, weight: one },
+    SizeGroup { size: 4, weight: million },
     SizeGroup { size: 7, weight: 0 },
     SizeGroup { size: 10, weight: 750_000 },
   ]
@@ -20,8 +20,8 @@ test "each size has one group, from the smallest up" (sizes: List<u8>) {
 }
 
 test "a total that doesn't fit is refused" {
-  most = Int.max_value() / one
-  expect election_of([(most, one)]) is not none
-  expect election_of([(most + 1, one)]) is none
-  expect election_of([(most, one), (1, one)]) is none
+  most = Int.max_value() / million
+  expect election_of([(most, million)]) is not none
+  expect election_of([(most + 1, million)]) is none
+  expect election_of([(most, million), (1, million)]) is none
 }

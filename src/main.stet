@@ -18,9 +18,9 @@ import ./selection { Selection }
 // runs a scheme.
 claim before runner.watch_schemes(plan, election) {
   any options.read returned request {
-    plan == request.plan and any read_election(file, sent, only) returned table {
+    plan == request.plan and any read_election(file, sent_names, only) returned table {
       file == request.precincts
-        and sent == request.sent
+        and sent_names == request.sent_names
         and only == request.only
         and table == election
     }
@@ -44,7 +44,7 @@ fn main() -> u8 {
     }
   }
 
-  election = read_election(request.precincts, request.sent, request.only) catch e {
+  election = read_election(request.precincts, request.sent_names, request.only) catch e {
     return refuse(e.message)
   }
 
@@ -61,19 +61,19 @@ fn refuse(message: Str) -> u8 { io.report(2, "rotation: {system.unquoted_line(me
 
 type BadTable { message: Text }
 
-fn read_election(file: cli.File, sent: [Text], only: Selection?) -> Election {
+fn read_election(file: cli.File, sent_names: [Text], only: Selection?) -> Election {
   // The result is what was parsed from the bytes of that file.
   claim before io.reader(path) { path.display() == file.path().display() }
   claim if succeeds {
     any io.Reader.read_all(_, _) returned contents {
-      precinct_table.parse(system.decode_file_name(contents), sent, only) returned result
+      precinct_table.parse(system.decode_file_name(contents), sent_names, only) returned result
     }
   }
 
   bytes = io.reader(file.path()).read_all() catch e { fail BadTable { message: "{e.unquoted()}" } }
 
   // Replacing the bytes that aren't UTF-8 could give two districts the same name.
-  precinct_table.parse(system.decode_file_name(bytes), sent, only) catch problem {
+  precinct_table.parse(system.decode_file_name(bytes), sent_names, only) catch problem {
     fail BadTable { message: "{file.text()}: {problem.message()}" }
   }
 }
@@ -89,5 +89,5 @@ fn judge_schemes(plan: Plan, election: Election) -> List<SchemeResult> {
 
 fn print_report(request: Request, election: Election, results: [SchemeResult]) {
   candidates = request.plan.candidates
-  io.write_stdout(report.render(election, candidates, results, request.sent, request.only))
+  io.write_stdout(report.render(election, candidates, results, request.sent_names, request.only))
 }

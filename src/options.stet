@@ -37,7 +37,7 @@ Options is cli.Cli {
 }
 
 // What the command line asks for: how to read the table, and what to run on it.
-pub data Request { precincts: cli.File, sent: List<Text>, only: Selection?, plan: Plan }
+pub data Request { precincts: cli.File, sent_names: List<Text>, only: Selection?, plan: Plan }
 
 // A value that `cli.read` accepts as text, but that makes no sense for its option.
 pub type BadValue =
@@ -63,7 +63,7 @@ pub fn read() -> Request {
   claim if succeeds {
     any cli.read<Options>(_, _, _, _, _) returned options {
       result.precincts == options.precincts
-        and result.sent == parse_sent_names(options.send)
+        and result.sent_names == parse_sent_names(options.send)
         and is_selection_of(result.only, options.only)
         and has_schemes_of(result.plan, options)
         and result.plan.time_limit == options.time_limit
@@ -78,7 +78,7 @@ pub fn read() -> Request {
   options = cli.read<Options>("rotation", reject_repeats: true)
   refuse_what_cli_allows()
   plan = Plan {
-    schemes: options.schemes.map(file => Scheme { path: file.text(), kind: :by_size })
+    schemes: options.schemes.map(file => Scheme { path: file.text(), kind: :ordinary })
       + options.by_precinct.map(file => Scheme { path: file.text(), kind: :by_precinct }),
     candidates: parse_candidates(options.candidates),
     time_limit: options.time_limit,
@@ -88,7 +88,7 @@ pub fn read() -> Request {
 
   Request {
     precincts: options.precincts,
-    sent: parse_sent_names(options.send),
+    sent_names: parse_sent_names(options.send),
     only: options.only.map(typed => parse_selection(typed)),
     plan,
   }
@@ -98,7 +98,7 @@ spec fn has_schemes_of(plan: Plan, options: Options) -> Bool {
   ordinary = options.schemes.size
   plan.schemes.size == ordinary + options.by_precinct.size and every at, scheme in plan.schemes {
     if at < ordinary {
-      scheme.kind == :by_size and scheme.path == options.schemes[at].text()
+      scheme.kind == :ordinary and scheme.path == options.schemes[at].text()
     } else {
       scheme.kind == :by_precinct and scheme.path == options.by_precinct[at - ordinary].text()
     }

@@ -6,7 +6,7 @@ pub data Scheme { path: Text, kind: Kind }
 // What the report and the log call it.
 pub fn Scheme.name(self) -> Text {
   match @kind {
-    :by_size => @path
+    :ordinary => @path
     :by_precinct => "{@path} (by precinct)"
   }
 }

@@ -8,14 +8,15 @@ import ./selection { Selection }
 import ./table_numbers { parse_size, parse_turnout }
 import ./table_problem { Problem }
 
-// `sent` names the columns whose cells are kept, and `only` the rows. Bytes that aren't UTF-8 have
-// to be escaped in `text` as `system.decode_file_name` does it, and the cells get them back.
-pub fn parse(text: Str, sent: [Text] = [], only: Selection? = none) -> Election {
+// `sent_names` are the columns whose cells are kept, and `only` picks the rows. Bytes that aren't
+// UTF-8 have to be escaped in `text` as `system.decode_file_name` does it, and the cells get them
+// back.
+pub fn parse(text: Str, sent_names: [Text] = [], only: Selection? = none) -> Election {
   claim if succeeds {
-    last read_precincts(text, sent, only) returned precincts and result.precincts == precincts
+    last read_precincts(text, sent_names, only) returned precincts and result.precincts == precincts
   }
 
-  precincts = read_precincts(text, sent, only) catch csv.ParseError(cause) {
+  precincts = read_precincts(text, sent_names, only) catch csv.ParseError(cause) {
     fail Problem.not_csv(cause)
   }
 
@@ -23,7 +24,7 @@ pub fn parse(text: Str, sent: [Text] = [], only: Selection? = none) -> Election 
   Election.of(precincts) else fail Problem.too_many_ballots
 }
 
-fn read_precincts(text: Str, sent: [Text], only: Selection?) -> List<Precinct> {
+fn read_precincts(text: Str, sent_names: [Text], only: Selection?) -> List<Precinct> {
   // The filter is the one for this selection, on this table's columns.
   claim before RowFilter.admit(filter, _) {
     any Columns.find(headings, _) returned _ {
@@ -50,7 +51,7 @@ fn read_precincts(text: Str, sent: [Text], only: Selection?) -> List<Precinct> {
   var reader = csv.reader(text, ',')
   if not reader.next() { fail Problem.no_column("size") }
   headings = Headings(reader.row, reader.line)
-  columns = Columns.find(headings, sent)
+  columns = Columns.find(headings, sent_names)
   var filter = only.map(selection => RowFilter(headings, selection))
 
   var precincts = List<Precinct>()
@@ -103,22 +104,22 @@ fn is_totals(row: [Text]) -> Bool {
 }
 
 // How many cells a row has, and the places of those that are used.
-type Columns { count: Size, size: Size, turnout: Size, sent: List<Size> }
-  claim @size != @turnout and not @sent.has(@turnout)
+type Columns { count: Size, size: Size, turnout: Size, sent_places: List<Size> }
+  claim @size != @turnout and not @sent_places.has(@turnout)
 
-fn Columns.find(headings: Headings, sent: [Text]) -> Columns {
+fn Columns.find(headings: Headings, sent_names: [Text]) -> Columns {
   claim if succeeds { headings.keys[result.turnout] == "turnout" }
 
   size = headings.find("size")
   turnout = headings.find("turnout")
-  var places = List<Size>()
-  for name in sent {
+  var sent_places = List<Size>()
+  for name in sent_names {
     if name.is_blank() { fail Problem.blank_sent_name }
     if column_key(name) == "turnout" { fail Problem.turnout_sent }
-    places.push(headings.find(name))
+    sent_places.push(headings.find(name))
   }
 
-  Columns { count: headings.keys.size, size, turnout, sent: places }
+  Columns { count: headings.keys.size, size, turnout, sent_places }
 }
 
 fn Columns.read(self, row: [Text], line: Size) -> Precinct {
@@ -127,7 +128,7 @@ fn Columns.read(self, row: [Text], line: Size) -> Precinct {
 
   // What's sent is the trimmed cells of those columns, and none of them can split a line or a cell.
   claim if succeeds {
-    result.cells == @sent.map(place => system.raw_name_bytes(row[place].trim()))
+    result.cells == @sent_places.map(place => system.raw_name_bytes(row[place].trim()))
       and result.cells.all(cell => not (cell.has('\t') or cell.has('\r') or cell.has('\n')))
   }
 
@@ -135,7 +136,7 @@ fn Columns.read(self, row: [Text], line: Size) -> Precinct {
   @check_cell_count(row, line)
   size = parse_size(row[@size].trim()) else fail Problem.bad_size(line)
   turnout = parse_turnout(row[@turnout].trim()) else fail Problem.bad_turnout(line)
-  cells = @sent.map(place => system.raw_name_bytes(row[place].trim()))
+  cells = @sent_places.map(place => system.raw_name_bytes(row[place].trim()))
   if cells.any(cell => cell.any(byte => byte is '\t' | '\r' | '\n')) {
     fail Problem.bad_sent_cell(line)
   }
@@ -148,10 +149,10 @@ fn Columns.check_cell_count(self, row: [Text], line: Size) {
 }
 
 // A row's turnout has no say in the size or the cells that a scheme is sent.
-pub proof fn turnout_is_hidden(columns: Columns, one: [Text], other: [Text], line: Size) {
-  require one.size == other.size
-  require every place, cell in one { place == columns.turnout or cell == other[place] }
-  claim if columns.read(one, line) returns a and columns.read(other, line) returns b {
+pub proof fn turnout_is_hidden(columns: Columns, first: [Text], second: [Text], line: Size) {
+  require first.size == second.size
+  require every place, cell in first { place == columns.turnout or cell == second[place] }
+  claim if columns.read(first, line) returns a and columns.read(second, line) returns b {
     a.size == b.size and a.cells == b.cells
   }
 }

@@ -1,4 +1,4 @@
-import ./election { SizeGroup, Turnout, one }
+import ./election { SizeGroup, Turnout, million }
 import ./options { parse_selection }
 
 test "columns are found by name, in any order and case, and others are ignored" {
@@ -11,7 +11,7 @@ test "columns are found by name, in any order and case, and others are ignored" 
 
 test "other columns may share a name" {
   expect parse("size,Notes,turnout,{each("Notes", "notes")}\n10,a,0.5,b\n").expected_ballots
-    == 5 * one
+    == 5 * million
 }
 
 type Heading = notes | notes_in_capitals | blank | space | any(Text)
@@ -62,13 +62,13 @@ test "every row counts once, with its own size and turnout" (rows: List<(u8, Tur
     cell = if is_percentage {
       "{turnout / 10_000}.{(turnout % 10_000).zero_pad(4)}%"
     } else {
-      "{turnout / one}.{(turnout % one).zero_pad(6)}"
+      "{turnout / million}.{(turnout % million).zero_pad(6)}"
     }
 
     table.add("{cell},{size}\n")
   }
 
-  var precincts: List<Precinct> = [Precinct { size: 0, turnout: one, line: 2 }]
+  var precincts: List<Precinct> = [Precinct { size: 0, turnout: million, line: 2 }]
   for at, (size, turnout, _) in rows { precincts.push(Precinct { size, turnout, line: 3 + at }) }
   expect parse(table) == Election.of(precincts)
 }
@@ -80,7 +80,7 @@ test "a precinct's line is the one on which its row begins" {
 }
 
 test "a spreadsheet's byte-order mark is ignored" {
-  expect parse("\u{feff}size,turnout\n3,1\n").expected_ballots == 3 * one
+  expect parse("\u{feff}size,turnout\n3,1\n").expected_ballots == 3 * million
 }
 
 test "a turnout that's out of range, or would have to be rounded, is refused" {
@@ -111,8 +111,8 @@ test "a damaged table is read or refused, and never panics" (position: u16, new_
   _ = parse(table.utf8_lossy()) catch _ {}
 }
 
-fn cells_of(table: Str, sent: [Text]) -> List<List<Text>> {
-  parse(table, sent).precincts.map(precinct => precinct.cells.map(cell => cell.utf8_lossy()))
+fn cells_of(table: Str, sent_names: [Text]) -> List<List<Text>> {
+  parse(table, sent_names).precincts.map(precinct => precinct.cells.map(cell => cell.utf8_lossy()))
 }
 
 test "sent cells are trimmed, and are in the order that was asked for" {
@@ -135,8 +135,8 @@ test "a cell that would split a line of the input is refused, but only if it's s
   expect cells_of(table, ["ward"]) == [["A"], ["B"]]
 }
 
-fn lines_kept(table: Str, only: Str, sent: [Text] = []) -> List<Int> {
-  parse(table, sent, parse_selection(only)).precincts.map(precinct => Int(precinct.line))
+fn lines_kept(table: Str, only: Str, sent_names: [Text] = []) -> List<Int> {
+  parse(table, sent_names, parse_selection(only)).precincts.map(precinct => Int(precinct.line))
 }
 
 test "a selection compares trimmed cells exactly, and keeps the table's order and lines" {
@@ -190,7 +190,7 @@ test "a selection keeps just its rows, each with its own line, or names what it 
   var table = "size,turnout,ward\n", kept = List<Precinct>(), missing = Set.of(values).keys()
   for at, (number, size, turnout) in rows {
     ward = "W{number % 5}"
-    table.add("{size},{turnout / one}.{(turnout % one).zero_pad(6)},{ward}\n")
+    table.add("{size},{turnout / million}.{(turnout % million).zero_pad(6)},{ward}\n")
     if values.has(ward) { kept.push(Precinct { size, turnout, line: 2 + at }) }
     missing.retain(value => value != ward)
   }

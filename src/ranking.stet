@@ -49,11 +49,11 @@ pub fn Ranking.of(results: [SchemeResult]) -> Ranking {
 // The ranking doesn't depend on the order in which the results are given.
 pub proof fn order_is_irrelevant(results: [SchemeResult], shuffled: [SchemeResult]) {
   require is_permutation(results, shuffled), results.all_distinct(scheme => scheme.name)
-  claim if Ranking.of(results) returns one and Ranking.of(shuffled) returns other {
-    identical(one, other)
+  claim if Ranking.of(results) returns first and Ranking.of(shuffled) returns second {
+    identical(first, second)
   } by {
-    if Ranking.of(results) returns one and Ranking.of(shuffled) returns other {
-      only_one_order(one, other, results)
+    if Ranking.of(results) returns first and Ranking.of(shuffled) returns second {
+      only_one_order(first, second, results)
     }
   }
 }

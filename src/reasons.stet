@@ -12,7 +12,7 @@ pub fn exclusion_text(exclusion: Exclusion, candidates: [Text]) -> Text {
       "for {subject_text(subject)}, the counts for position {index + 1} add up to {total}"
     :missing_counts(subject) =>
       "its output ended without all the counts for {subject_text(subject)}"
-    :extra_output(:by_size) => "it printed more after the counts for the last size"
+    :extra_output(:ordinary) => "it printed more after the counts for the last size"
     :extra_output(:by_precinct) => "it printed more after the counts for the last precinct"
     :bad_exit(status) => status_text(status)
     :left_process_running => "it left a process running, so its output may be incomplete"

@@ -3,17 +3,17 @@
 import printf
 import unicode { Align }
 import ./detail { Detail }
-import ./election { Election, decimal_places, one }
+import ./election { Election, decimal_places, million }
 import ./ranking { Compared, Excluded, Ranking, SchemeResult }
 import ./reasons
 import ./selection { Selection }
 
-// `sent` has the headings of the precincts' cells, and `only` is what they were selected by.
+// `sent_names` are the headings of the precincts' cells, and `only` is what they were selected by.
 pub fn render(
   election: Election,
   candidates: [Text],
   results: [SchemeResult],
-  sent: [Text] = [],
+  sent_names: [Text] = [],
   only: Selection? = none,
 ) -> Text {
   require not candidates.is_empty()
@@ -24,7 +24,7 @@ pub fn render(
   }
 
   Ranking { compared, excluded } = Ranking.of(results)
-  layout = Layout { candidates, sent, places: places_needed(election, compared) }
+  layout = Layout { candidates, sent_names, places: places_needed(election, compared) }
   heading = layout.summary(election) + coverage(only)
   spec first = heading
   var sections: List<Text> = [heading, layout.comparison(compared)]
@@ -41,7 +41,7 @@ pub fn render(
 // Returns the fewest decimal places that show every amount exactly. Rounded amounts wouldn't add up
 // to their totals.
 fn places_needed(election: Election, compared: [Compared]) -> Int {
-  var divisor = one.gcd(election.expected_ballots)
+  var divisor = million.gcd(election.expected_ballots)
   for scheme in compared {
     for row in scheme.exposure.rows {
       for amount in row { divisor = divisor.gcd(amount) }
@@ -61,7 +61,7 @@ fn places_needed(election: Election, compared: [Compared]) -> Int {
 // Returns what the last digit is worth, in millionths, in a number with this many decimal places.
 fn last_digit_value(places: Int) -> Int { 10.pow(decimal_places - places) }
 
-type Layout { candidates: [Text], sent: [Text], places: Int }
+type Layout { candidates: [Text], sent_names: [Text], places: Int }
 
 fn Layout.summary(self, election: Election) -> Text {
   expected = @ballots(election.expected_ballots)
@@ -131,17 +131,17 @@ fn Layout.exposures(self, scheme: Compared) -> Text {
 
 fn Layout.detail(self, name: Str, detail: Detail) -> Text {
   amounts = detail.exposures()
-  var rows: List<List<Text>> = [table_row("Line", @sent + @candidates + ["Total"])]
+  var rows: List<List<Text>> = [table_row("Line", @sent_names + @candidates + ["Total"])]
   for at, precinct in detail.survey.election.precincts {
     cells = precinct.cells.map(cell => cell.utf8_lossy())
     rows.push(table_row("{precinct.line}", cells + @with_total(amounts[at])))
   }
 
   totals = List.filled_by(@candidates.size, candidate => amounts.sum(row => row[candidate]))
-  rows.push(table_row("Total", List.filled(@sent.size, "") + @with_total(totals)))
+  rows.push(table_row("Total", List.filled(@sent_names.size, "") + @with_total(totals)))
 
   alignments =
-    List.filled(1 + @sent.size, Align.left) + List.filled(@candidates.size + 1, Align.right)
+    List.filled(1 + @sent_names.size, Align.left) + List.filled(@candidates.size + 1, Align.right)
   "First position in each precinct under {printf.replace_control_chars(name)}\n"
     + unicode.format_table(rows, alignments)
 }
@@ -166,9 +166,9 @@ fn Layout.names(self, tied: [Size]) -> Text {
 fn Layout.ballots(self, millionths: Int) -> Text {
   require millionths % last_digit_value(@places) == 0
 
-  whole = (millionths / one).with_commas()
+  whole = (millionths / million).with_commas()
   if @places == 0 { return whole }
-  "{whole}.{(millionths % one / last_digit_value(@places)).zero_pad(@places)}"
+  "{whole}.{(millionths % million / last_digit_value(@places)).zero_pad(@places)}"
 }
 
 // Rounds up, so that only an even scheme shows 0.00%.

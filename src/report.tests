@@ -110,7 +110,7 @@ test "the summary uses the singular for one" {
 
 test "ties are listed, and a long list is shortened" {
   candidates: List<Text> = ["A", "B", "C", "D", "E"]
-  layout = Layout { candidates, sent: [], places: 0 }
+  layout = Layout { candidates, sent_names: [], places: 0 }
   expect layout.names([1, 2, 4]) == "B, C, E"
   expect layout.names([1, 2, 3, 4]) == "B and 3 others"
 }

@@ -14,7 +14,7 @@ const sound = "2 1\n1 2\n4 6\n6 4\n"
 const eagain = SystemError { number: 11 }
 const etxtbsy = SystemError { number: 26 }
 
-fn ordinary(paths: [Text]) -> List<Scheme> { paths.map(path => Scheme { path, kind: :by_size }) }
+fn ordinary(paths: [Text]) -> List<Scheme> { paths.map(path => Scheme { path, kind: :ordinary }) }
 
 fn run(paths: List<Text>, jobs: Int = 8) -> List<Outcome> { run_mixed(ordinary(paths), jobs) }
 

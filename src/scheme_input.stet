@@ -4,7 +4,7 @@ import ./survey { Kind }
 
 pub spec fn input_for(election: Election, kind: Kind) -> [u8] {
   match kind {
-    :by_size => election.groups.flat_map(group => signed_decimal(group.size) + ['\n'])
+    :ordinary => election.groups.flat_map(group => signed_decimal(group.size) + ['\n'])
     :by_precinct => election.precincts.flat_map(line_for)
   }
 }
@@ -26,7 +26,7 @@ pub fn Inputs.new(election: Election, needs_precincts: Bool) -> Inputs {
 
 pub fn Inputs.for_kind(self, kind: Kind) -> [u8] {
   match kind {
-    :by_size => @sizes
+    :ordinary => @sizes
     :by_precinct => @precincts
   }
 }
@@ -34,7 +34,7 @@ pub fn Inputs.for_kind(self, kind: Kind) -> [u8] {
 pub fn Inputs.largest_size(self) -> Size { max(@sizes.size, @precincts.size) }
 
 fn list_sizes(election: Election) -> List<u8> {
-  claim result == input_for(election, :by_size)
+  claim result == input_for(election, :ordinary)
 
   election.groups.map(group => "{group.size}\n").join("").into_bytes()
 }
@@ -57,34 +57,34 @@ fn list_precincts(election: Election) -> List<u8> {
 }
 
 // Changing only turnouts never changes what any scheme is sent.
-pub proof fn turnouts_are_hidden(one: Election, other: Election, kind: Kind) {
-  require one.precincts.size == other.precincts.size
-  require every at, precinct in one.precincts {
-    precinct.size == other.precincts[at].size and precinct.cells == other.precincts[at].cells
+pub proof fn turnouts_are_hidden(first: Election, second: Election, kind: Kind) {
+  require first.precincts.size == second.precincts.size
+  require every at, precinct in first.precincts {
+    precinct.size == second.precincts[at].size and precinct.cells == second.precincts[at].cells
   }
 
-  claim input_for(one, kind) == input_for(other, kind)
+  claim input_for(first, kind) == input_for(second, kind)
 
-  has_sizes_of(one, other)
-  has_sizes_of(other, one)
+  has_sizes_of(first, second)
+  has_sizes_of(second, first)
   same_members_sorted(
-    one.groups.map(group => Int(group.size)),
-    other.groups.map(group => Int(group.size)),
+    first.groups.map(group => Int(group.size)),
+    second.groups.map(group => Int(group.size)),
     (a, b) => a < b,
   )
   flat_map_same(
-    one.groups,
+    first.groups,
     group => signed_decimal(group.size) + ['\n'],
-    other.groups,
+    second.groups,
     group => signed_decimal(group.size) + ['\n'],
   )
-  flat_map_same(one.precincts, line_for, other.precincts, line_for)
+  flat_map_same(first.precincts, line_for, second.precincts, line_for)
 }
 
-proof fn has_sizes_of(one: Election, other: Election) {
-  require one.precincts.size == other.precincts.size
-  require every at, precinct in one.precincts { precinct.size == other.precincts[at].size }
-  claim every group in other.groups { has_size(one.groups, group.size) } by {
-    prove has_size(other.groups, group.size)
+proof fn has_sizes_of(first: Election, second: Election) {
+  require first.precincts.size == second.precincts.size
+  require every at, precinct in first.precincts { precinct.size == second.precincts[at].size }
+  claim every group in second.groups { has_size(first.groups, group.size) } by {
+    prove has_size(second.groups, group.size)
   }
 }

@@ -1,8 +1,9 @@
 // What a scheme is asked about, and what each of its answers is worth.
 import ./election { Ballots, Election, SizeGroup, has_size }
 
-// An ordinary scheme is asked about each size once, and the other kind about every precinct.
-pub type Kind = by_size | by_precinct
+pub type Kind =
+  | ordinary     // It's asked about each size once.
+  | by_precinct  // It's asked about every precinct.
 
 // What one answer is about, for naming it in a reason.
 pub type Subject = size(Ballots) | precinct(line: Size, size: Ballots)
@@ -15,7 +16,7 @@ pub spec fn Survey.groups(self) -> [SizeGroup] {
   claim result.sum(group => group.size * group.weight) == @election.expected_ballots
 
   match @kind {
-    :by_size => @election.groups
+    :ordinary => @election.groups
     :by_precinct =>
       @election.precincts.map(each => SizeGroup { size: each.size, weight: each.turnout })
   }
@@ -26,7 +27,7 @@ pub fn Survey.group(self, at: Size) -> SizeGroup? {
   claim result == @groups().get(at)
 
   match @kind {
-    :by_size => try @election.groups.get(at)
+    :ordinary => try @election.groups.get(at)
     :by_precinct => (try @election.precincts.get(at)).as_group()
   }
 }
@@ -34,13 +35,13 @@ pub fn Survey.group(self, at: Size) -> SizeGroup? {
 pub fn Survey.subject(self, at: Size) -> Subject {
   require @group(at) is not none
   claim match result {
-    :size(size) => @kind is :by_size and size == @groups()[at].size
+    :size(size) => @kind is :ordinary and size == @groups()[at].size
     :precinct(line, size) =>
       @kind is :by_precinct and size == @groups()[at].size and line == @election.precincts[at].line
   }
 
   match @kind {
-    :by_size => :size(@election.groups[at].size)
+    :ordinary => :size(@election.groups[at].size)
     :by_precinct => :precinct(@election.precincts[at].line, @election.precincts[at].size)
   }
 }
@@ -54,7 +55,7 @@ pub fn Survey.answer_for(self, precinct: Size) -> Size {
   size = @election.precincts[precinct].size
   prove has_size(@election.groups, size)
   match @kind {
-    :by_size => @election.groups.partition_point(group => group.size < size)
+    :ordinary => @election.groups.partition_point(group => group.size < size)
     :by_precinct => precinct
   }
 }

@@ -1,7 +1,7 @@
 import ./precinct_table
 import ./survey { Kind }
 
-fn new_tally(kind: Kind = :by_size) -> Tally {
+fn new_tally(kind: Kind = :ordinary) -> Tally {
   election = Frozen.of(precinct_table.parse("size,turnout\n10,0.5\n3,1\n10,0.25\n"))
   Tally.new(Survey { election, kind }, 2)
 }

@@ -4,7 +4,7 @@ const sound = "2 1\n1 2\n4 6\n6 4\n"
 const clean_exit = RunResult { status: :exited(0), complete: true }
 
 // The precincts have the sizes 3 and 10.
-fn outcome_of(pieces: [[u8]], ending: RunResult = clean_exit, kind: Kind = :by_size) -> Outcome {
+fn outcome_of(pieces: [[u8]], ending: RunResult = clean_exit, kind: Kind = :ordinary) -> Outcome {
   election = Frozen.of(precinct_table.parse("size,turnout\n3,1\n10,0.5\n"))
   var trial = Trial(Survey { election, kind }, 2)
   for piece in pieces { trial.receive(piece) }
@@ -39,7 +39,7 @@ test "errors that would cancel out in the merged totals are still caught" {
 test "too little or too much output is excluded" {
   expect outcome_of([""]) == :excluded(:missing_counts(:size(3)))
   expect outcome_of(["2 1\n1 2\n4 6\n"]) == :excluded(:missing_counts(:size(10)))
-  expect outcome_of([sound, each("0", "done")]) == :excluded(:extra_output(:by_size))
+  expect outcome_of([sound, each("0", "done")]) == :excluded(:extra_output(:ordinary))
 }
 
 test "a by-precinct scheme's fault names the precinct" {

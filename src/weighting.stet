@@ -43,9 +43,9 @@ pub proof fn detail_adds_up(
 // A scheme that gives each precinct the counts that it gives that size has the same exposures
 // whichever way it's run.
 pub proof fn same_either_way(
-  by_size: Survey,
-  size_output: [u8],
-  size_exposure: Exposure,
+  ordinary: Survey,
+  ordinary_output: [u8],
+  ordinary_exposure: Exposure,
   by_precinct: Survey,
   precinct_output: [u8],
   precinct_exposure: Exposure,
@@ -53,9 +53,15 @@ pub proof fn same_either_way(
   ending: RunResult,
   width: Int,
 ) {
-  require by_size.kind is :by_size, by_precinct.kind is :by_precinct
-  require by_size.election == by_precinct.election, width > 0
-  require is_right_verdict(:merged(size_exposure, details.0), size_output, ending, by_size, width)
+  require ordinary.kind is :ordinary, by_precinct.kind is :by_precinct
+  require ordinary.election == by_precinct.election, width > 0
+  require is_right_verdict(
+    :merged(ordinary_exposure, details.0),
+    ordinary_output,
+    ending,
+    ordinary,
+    width,
+  )
   require is_right_verdict(
     :merged(precinct_exposure, details.1),
     precinct_output,
@@ -63,23 +69,23 @@ pub proof fn same_either_way(
     by_precinct,
     width,
   )
-  require every i, group in by_size.election.groups {
-    every j, precinct in by_size.election.precincts {
+  require every i, group in ordinary.election.groups {
+    every j, precinct in ordinary.election.precincts {
       if group.size == precinct.size {
-        squares_in(size_output, width).get(i) == squares_in(precinct_output, width).get(j)
+        squares_in(ordinary_output, width).get(i) == squares_in(precinct_output, width).get(j)
       }
     }
   }
 
   claim every candidate in 0..width {
     every position in 0..width {
-      size_exposure.rows[candidate][position] == precinct_exposure.rows[candidate][position]
+      ordinary_exposure.rows[candidate][position] == precinct_exposure.rows[candidate][position]
     }
   } by {
-    has_every_square(size_output, width, by_size.groups())
+    has_every_square(ordinary_output, width, ordinary.groups())
     same_count(
-      by_size,
-      squares_in(size_output, width),
+      ordinary,
+      squares_in(ordinary_output, width),
       by_precinct,
       squares_in(precinct_output, width),
       candidate,

@@ -7,17 +7,17 @@ spec fn is_ranking_of(ranking: Ranking, results: [SchemeResult]) -> Bool {
     and ranking.excluded.sorted((a, b) => a.name < b.name)
 }
 
-proof fn only_one_order(one: Ranking, other: Ranking, results: [SchemeResult]) {
-  require is_ranking_of(one, results), is_ranking_of(other, results)
+proof fn only_one_order(first: Ranking, second: Ranking, results: [SchemeResult]) {
+  require is_ranking_of(first, results), is_ranking_of(second, results)
   require results.all_distinct(scheme => scheme.name)
-  claim identical(one, other)
+  claim identical(first, second)
 
-  has_no_ties(one, results)
-  has_no_ties(other, results)
-  has_same_schemes(one, other)
-  has_same_schemes(other, one)
-  same_members_sorted(one.compared, other.compared, ranks_above)
-  same_members_sorted(one.excluded, other.excluded, (a, b) => a.name < b.name)
+  has_no_ties(first, results)
+  has_no_ties(second, results)
+  has_same_schemes(first, second)
+  has_same_schemes(second, first)
+  same_members_sorted(first.compared, second.compared, ranks_above)
+  same_members_sorted(first.excluded, second.excluded, (a, b) => a.name < b.name)
 }
 
 proof fn has_no_ties(ranking: Ranking, results: [SchemeResult]) {
@@ -26,29 +26,32 @@ proof fn has_no_ties(ranking: Ranking, results: [SchemeResult]) {
   claim ranking.excluded.strictly_sorted((a, b) => a.name < b.name)
 }
 
-proof fn has_same_schemes(one: Ranking, other: Ranking) {
-  require is_permutation(listed(one.compared, one.excluded), listed(other.compared, other.excluded))
-  claim every a in one.compared {
-    any b in other.compared { identical(a, b) }
+proof fn has_same_schemes(first: Ranking, second: Ranking) {
+  require is_permutation(
+    listed(first.compared, first.excluded),
+    listed(second.compared, second.excluded),
+  )
+  claim every a in first.compared {
+    any b in second.compared { identical(a, b) }
   }
 
-  claim every a in one.excluded {
-    any b in other.excluded { identical(a, b) }
+  claim every a in first.excluded {
+    any b in second.excluded { identical(a, b) }
   }
 
-  ours = listed(one.compared, one.excluded)
-  theirs = listed(other.compared, other.excluded)
+  ours = listed(first.compared, first.excluded)
+  theirs = listed(second.compared, second.excluded)
   prove every i in 0..ours.size {
     any b in theirs { identical(ours[i], b) }
   }
 
-  prove every i, a in one.compared {
-    ours[i].name == a.name and any b in other.compared {
+  prove every i, a in first.compared {
+    ours[i].name == a.name and any b in second.compared {
       a.name == b.name and identical(a.exposure, b.exposure) and identical(a.detail, b.detail)
     }
   }
 
-  prove every i, a in one.excluded {
-    ours[one.compared.size + i].name == a.name and any b in other.excluded { identical(a, b) }
+  prove every i, a in first.excluded {
+    ours[first.compared.size + i].name == a.name and any b in second.excluded { identical(a, b) }
   }
 }

@@ -78,37 +78,37 @@ proof fn adds_up_by_precinct(
   claim terms.sum() == weighted_count(squares, survey.groups(), candidate, position)
 
   match survey.kind {
-    :by_size => adds_up_by_size(terms, squares, survey.election, candidate, position)
+    :ordinary => adds_up_by_size(terms, squares, survey.election, candidate, position)
     :by_precinct => is_sum_of_terms(terms, squares, survey.groups(), candidate, position)
   }
 }
 
 proof fn same_count(
-  by_size: Survey,
-  size_squares: [[[Int]]],
+  ordinary: Survey,
+  ordinary_squares: [[[Int]]],
   by_precinct: Survey,
   precinct_squares: [[[Int]]],
   candidate: Int,
   position: Int,
 ) {
-  require by_size.kind is :by_size,
+  require ordinary.kind is :ordinary,
     by_precinct.kind is :by_precinct,
-    by_size.election == by_precinct.election
-  require size_squares.size == by_size.groups().size,
+    ordinary.election == by_precinct.election
+  require ordinary_squares.size == ordinary.groups().size,
     precinct_squares.size == by_precinct.groups().size
-  require every i, group in by_size.election.groups {
-    every j, precinct in by_size.election.precincts {
-      if group.size == precinct.size { size_squares.get(i) == precinct_squares.get(j) }
+  require every i, group in ordinary.election.groups {
+    every j, precinct in ordinary.election.precincts {
+      if group.size == precinct.size { ordinary_squares.get(i) == precinct_squares.get(j) }
     }
   }
 
-  claim weighted_count(size_squares, by_size.groups(), candidate, position)
+  claim weighted_count(ordinary_squares, ordinary.groups(), candidate, position)
     == weighted_count(precinct_squares, by_precinct.groups(), candidate, position)
 
-  precincts = by_size.election.precincts
+  precincts = ordinary.election.precincts
   terms = range_list(0, precincts.size)
     .map(at => count_in(precinct_squares[at], candidate, position) * precincts[at].turnout)
-  prove every precinct in precincts { has_size(by_size.election.groups, precinct.size) }
+  prove every precinct in precincts { has_size(ordinary.election.groups, precinct.size) }
   is_sum_of_terms(terms, precinct_squares, by_precinct.groups(), candidate, position)
-  adds_up_by_size(terms, size_squares, by_size.election, candidate, position)
+  adds_up_by_size(terms, ordinary_squares, ordinary.election, candidate, position)
 }

@@ -107,14 +107,16 @@ pub fn Board.has_fault(self, scheme: Size) -> Bool {
   require scheme < @slots.size
   spec trial = @slots[scheme].trial
   spec width = trial.candidate_count()
-  spec groups = trial.survey().groups()
-  claim result == not is_sound_so_far(trial.printed, width, groups)
+  spec questions = trial.survey().questions()
+  claim result == not is_sound_so_far(trial.printed, width, questions)
 
   // The scheme is stopped for this, so nothing that it might still print could make it sound.
   claim every rest: List<u8> {
-    not (result and is_sound(trial.printed + rest, width, groups))
+    not (result and is_sound(trial.printed + rest, width, questions))
   } by {
-    if result { soundness.stays_unsound(trial.printed, rest, width, groups) }
+    if result {
+      soundness.stays_unsound(trial.printed, rest, width, questions)
+    }
   }
 
   @slots[scheme].trial.fault is not none

@@ -15,15 +15,18 @@ pub type Turnout = Int where 0 <= it <= million
 // sent to a by-precinct scheme.
 pub data Precinct { size: Ballots, turnout: Turnout, line: Size, cells: List<List<u8>> = [] }
 
-// Precincts of one size that share a scheme's counts. `weight` is the sum of their turnouts, so
-// it's what one ballot in those counts is worth, in millionths of a ballot cast.
-pub data SizeGroup { size: Ballots, weight: Int } where weight >= 0
+// A size that a scheme gives counts for, and what one ballot in those counts is worth, in
+// millionths of a ballot cast. That's one precinct's turnout, or the sum for a group of precincts
+// of that size.
+pub data WeightedSize { size: Ballots, weight: Int } where weight >= 0
 
-pub fn Precinct.as_group(self) -> SizeGroup { SizeGroup { size: @size, weight: @turnout } }
+pub fn Precinct.weighted_size(self) -> WeightedSize {
+  WeightedSize { size: @size, weight: @turnout }
+}
 
 pub type Election {
   pub readonly precincts: Frozen<List<Precinct>>,
-  pub readonly groups: List<SizeGroup>,
+  pub readonly groups: List<WeightedSize>,
   pub readonly expected_ballots: Int,  // In millionths.
 }
   claim @expected_ballots == @groups.sum(group => group.size * group.weight)
@@ -47,29 +50,29 @@ pub fn Election.of(take precincts: List<Precinct>) -> Election? {
   expected_ballots = try total_expected_ballots(precincts)
 
   // These are much quicker to sort than whole precincts.
-  var parts = precincts.map(precinct => precinct.as_group())
+  var parts = precincts.map(precinct => precinct.weighted_size())
   parts.sort_by_int(part => part.size)
   groups = join_neighbors(parts)
   Election { precincts: Frozen.of(precincts), groups, expected_ballots }
 }
 
-pub spec fn sizes_rise(groups: [SizeGroup]) -> Bool {
+pub spec fn sizes_rise(groups: [WeightedSize]) -> Bool {
   every later in 0..groups.size {
     every earlier in 0..later { groups[earlier].size < groups[later].size }
   }
 }
 
-spec fn has_same_sizes(groups: [SizeGroup], precincts: [Precinct]) -> Bool {
+spec fn has_same_sizes(groups: [WeightedSize], precincts: [Precinct]) -> Bool {
   every size: Int {
     has_size(groups, size) == precincts.any(precinct => precinct.size == size)
   }
 }
 
-pub spec fn has_size(groups: [SizeGroup], size: Int) -> Bool {
+pub spec fn has_size(groups: [WeightedSize], size: Int) -> Bool {
   groups.any(group => group.size == size)
 }
 
-spec fn weight_at(groups: [SizeGroup], size: Int) -> Int {
+spec fn weight_at(groups: [WeightedSize], size: Int) -> Int {
   groups.sum(group => if group.size == size { group.weight } else { 0 })
 }
 
@@ -87,10 +90,10 @@ fn total_expected_ballots(precincts: [Precinct]) -> Int? {
 }
 
 // Joins each run of groups that have the same size.
-fn join_neighbors(parts: [SizeGroup]) -> List<SizeGroup> {
+fn join_neighbors(parts: [WeightedSize]) -> List<WeightedSize> {
   proved require every i in 1..parts.size { parts[i - 1].size <= parts[i].size }
 
-  var groups = List<SizeGroup>()
+  var groups = List<WeightedSize>()
   for at, part in parts {
     invariant groups.sum(group => group.size * group.weight)
       == parts[..at].sum(each => each.size * each.weight)

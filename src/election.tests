@@ -5,9 +5,9 @@ fn election_of(precincts: [(Ballots, Turnout)]) -> Election? {
 test "precincts of one size are grouped, wherever they stand in the table" {
   election = election_of([(10, 500_000), (4, million), (10, 250_000), (7, 0)]) else panic("it fits")
   expect election.groups == [
-    SizeGroup { size: 4, weight: million },
-    SizeGroup { size: 7, weight: 0 },
-    SizeGroup { size: 10, weight: 750_000 },
+    WeightedSize { size: 4, weight: million },
+    WeightedSize { size: 7, weight: 0 },
+    WeightedSize { size: 10, weight: 750_000 },
   ]
   expect election.precincts.size == 4
   expect election.expected_ballots == 11_500_000

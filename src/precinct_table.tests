@@ -1,11 +1,11 @@
-import ./election { SizeGroup, Turnout, million }
+import ./election { WeightedSize, Turnout, million }
 import ./options { parse_selection }
 
 test "columns are found by name, in any order and case, and others are ignored" {
   election =
     parse("Turnout ,Precinct, SIZE\r\n0.5,\"Mill, East\",10\r\n,,\r\n\r\n 25% ,Dock, 4\r\n")
   expect election.groups
-    == [SizeGroup { size: 4, weight: 250_000 }, SizeGroup { size: 10, weight: 500_000 }]
+    == [WeightedSize { size: 4, weight: 250_000 }, WeightedSize { size: 10, weight: 500_000 }]
   expect election.precincts.size == 2 and election.expected_ballots == 6_000_000
 }
 

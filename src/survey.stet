@@ -1,5 +1,5 @@
 // What a scheme is asked about, and what each of its answers is worth.
-import ./election { Ballots, Election, SizeGroup, has_size }
+import ./election { Ballots, Election, WeightedSize, has_size }
 
 pub type Kind =
   | ordinary     // It's asked about each size once.
@@ -11,33 +11,34 @@ pub type Subject = size(Ballots) | precinct(line: Size, size: Ballots)
 // The detail takes memory for every answer, so it's only kept if it will be printed.
 pub data Survey { election: Frozen<Election>, kind: Kind, keeps_detail: Bool = false }
 
-// The precincts that each answer stands for, in the order that the answers are due.
-pub spec fn Survey.groups(self) -> [SizeGroup] {
-  claim result.sum(group => group.size * group.weight) == @election.expected_ballots
+// What the scheme is asked about, in the order that its answers are due.
+pub spec fn Survey.questions(self) -> [WeightedSize] {
+  claim result.sum(question => question.size * question.weight) == @election.expected_ballots
 
   match @kind {
     :ordinary => @election.groups
     :by_precinct =>
-      @election.precincts.map(each => SizeGroup { size: each.size, weight: each.turnout })
+      @election.precincts.map(each => WeightedSize { size: each.size, weight: each.turnout })
   }
 }
 
 // Returns none past the last one.
-pub fn Survey.group(self, at: Size) -> SizeGroup? {
-  claim result == @groups().get(at)
+pub fn Survey.question(self, at: Size) -> WeightedSize? {
+  claim result == @questions().get(at)
 
   match @kind {
     :ordinary => try @election.groups.get(at)
-    :by_precinct => (try @election.precincts.get(at)).as_group()
+    :by_precinct => (try @election.precincts.get(at)).weighted_size()
   }
 }
 
 pub fn Survey.subject(self, at: Size) -> Subject {
-  require @group(at) is not none
+  require @question(at) is not none
   claim match result {
-    :size(size) => @kind is :ordinary and size == @groups()[at].size
-    :precinct(line, size) =>
-      @kind is :by_precinct and size == @groups()[at].size and line == @election.precincts[at].line
+    :size(size) => @kind is :ordinary and size == @questions()[at].size
+    :precinct(line, size) => @kind is :by_precinct
+      and size == @questions()[at].size
+      and line == @election.precincts[at].line
   }
 
   match @kind {
@@ -49,7 +50,8 @@ pub fn Survey.subject(self, at: Size) -> Subject {
 // Returns which answer has the counts for the precinct at this place in the table.
 pub fn Survey.answer_for(self, precinct: Size) -> Size {
   require precinct < @election.precincts.size
-  claim result < @groups().size and @groups()[result].size == @election.precincts[precinct].size
+  claim result < @questions().size
+    and @questions()[result].size == @election.precincts[precinct].size
   claim if @kind is :by_precinct { result == precinct }
 
   size = @election.precincts[precinct].size

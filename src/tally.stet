@@ -1,11 +1,11 @@
 // Merges one scheme's counts an answer at a time, and gives out the exposure only once it's whole.
 import ./counts { Counts, adds_up }
 import ./detail { Detail }
-import ./election { Ballots, SizeGroup }
+import ./election { Ballots, WeightedSize }
 import ./exposure { Exposure, is_weighted_sum }
 import ./survey { Subject, Survey }
 
-// `exposure` has the first `merged` of the survey's groups, whose counts were `squares`.
+// `exposure` has the first `merged` of the survey's questions, whose answers were `squares`.
 pub type Tally {
   pub readonly survey: Survey,
   pub readonly squares: ProofOnly<List<List<List<Ballots>>>>,
@@ -13,9 +13,10 @@ pub type Tally {
   exposure: Exposure,
   first_counts: List<List<Ballots>> = [],
 }
-  claim @merged == @squares.size and totals_hold(@squares, @survey.groups())
-  claim is_merge_of(@exposure.rows, @squares, @survey.groups())
-  claim @exposure.total == @survey.groups()[..@merged].sum(group => group.size * group.weight)
+  claim @merged == @squares.size and totals_hold(@squares, @survey.questions())
+  claim is_merge_of(@exposure.rows, @squares, @survey.questions())
+  claim @exposure.total
+    == @survey.questions()[..@merged].sum(question => question.size * question.weight)
   claim if @survey.keeps_detail { are_first_counts(@first_counts, @squares) }
 
 pub spec fn are_first_counts(first_counts: [List<Ballots>], squares: [[[Int]]]) -> Bool {
@@ -25,31 +26,36 @@ pub spec fn are_first_counts(first_counts: [List<Ballots>], squares: [[[Int]]]) 
   }
 }
 
-// Each square adds up, both ways, to the size of the group in the same place.
-pub spec fn totals_hold(squares: [[[Int]]], groups: [SizeGroup]) -> Bool {
-  squares.size <= groups.size and every at, square in squares { adds_up(square, groups[at].size) }
+// Each square adds up, both ways, to the size of the question in the same place.
+pub spec fn totals_hold(squares: [[[Int]]], questions: [WeightedSize]) -> Bool {
+  squares.size <= questions.size
+    and every at, square in squares { adds_up(square, questions[at].size) }
 }
 
-// Each amount is made of the counts for that very candidate and position, each weighted by the
-// turnouts of its group.
-pub spec fn is_merge_of(amounts: [List<Ballots>], squares: [[[Int]]], groups: [SizeGroup]) -> Bool {
+// Each amount is made of the counts for that very candidate and position, each with the
+// weight of its question.
+pub spec fn is_merge_of(
+  amounts: [List<Ballots>],
+  squares: [[[Int]]],
+  questions: [WeightedSize],
+) -> Bool {
   every candidate, row in amounts {
     every position, amount in row {
-      amount == weighted_count(squares, groups, candidate, position)
+      amount == weighted_count(squares, questions, candidate, position)
     }
   }
 }
 
 pub spec fn weighted_count(
   squares: [[[Int]]],
-  groups: [SizeGroup],
+  questions: [WeightedSize],
   candidate: Int,
   position: Int,
 ) -> Int {
   last = squares.size - 1
   if last < 0 { return 0 }
-  weighted_count(squares[..last], groups, candidate, position)
-    + count_in(squares[last], candidate, position) * (groups.get(last)?.weight else 0)
+  weighted_count(squares[..last], questions, candidate, position)
+    + count_in(squares[last], candidate, position) * (questions.get(last)?.weight else 0)
 }
 
 pub spec fn count_in(square: [[Int]], candidate: Int, position: Int) -> Int {
@@ -68,10 +74,10 @@ pub fn Tally.new(take survey: Survey, candidate_count: Size) -> Tally {
 
 // Returns what the counts that are due next are about, or none if they're all in.
 pub fn Tally.next_subject(self) -> Subject? {
-  claim (result is none) == (@merged == @survey.groups().size)
+  claim (result is none) == (@merged == @survey.questions().size)
   claim if result is some(subject) { subject == @survey.subject(@merged) }
 
-  if @survey.group(@merged) is none { none } else { @survey.subject(@merged) }
+  if @survey.question(@merged) is none { none } else { @survey.subject(@merged) }
 }
 
 // Merges the counts that are due next, or fails with a BrokenTotal.
@@ -79,7 +85,7 @@ pub fn Tally.add(edit self, take rows: List<List<Ballots>>) {
   require @next_subject() is not none
   require rows.size == @exposure.rows.size, rows.all(row => row.size == rows.size)
   claim @survey == old @survey
-  claim succeeds == adds_up(old rows, @survey.groups()[old @merged].size)
+  claim succeeds == adds_up(old rows, @survey.questions()[old @merged].size)
   claim if fails { identical(self, old self) }
   claim if succeeds { @squares == old @squares + [old rows] }
   claim if succeeds {
@@ -88,13 +94,13 @@ pub fn Tally.add(edit self, take rows: List<List<Ballots>>) {
         @exposure.rows,
         old @exposure.rows,
         old rows,
-        @survey.groups()[old @merged].weight,
+        @survey.questions()[old @merged].weight,
       )
   }
 
-  group = @survey.group(@merged) else panic("an answer is due")
-  counts = Counts.check(group.size, rows)
-  @exposure.add(counts, group.weight)
+  question = @survey.question(@merged) else panic("an answer is due")
+  counts = Counts.check(question.size, rows)
+  @exposure.add(counts, question.weight)
   if @survey.keeps_detail { @first_counts.push(counts.rows.map(row => row[0])) }
   @squares = proof_only(@squares + [old rows])
   @merged += 1

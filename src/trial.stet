@@ -28,7 +28,7 @@ pub type Trial {
   pub readonly printed: ProofOnly<List<u8>> = proof_only([]),
 }
   claim @reader.width == @tally.candidate_count() > 0
-  claim (@fault is none) == is_sound_so_far(@printed, @reader.width, @tally.survey.groups())
+  claim (@fault is none) == is_sound_so_far(@printed, @reader.width, @tally.survey.questions())
   claim if @fault is none { @reader.text == @printed and are_in_step(@reader, @tally) }
 
 // The tally has merged just the squares that have been read.
@@ -50,12 +50,12 @@ pub spec fn is_right_verdict(
 ) -> Bool {
   deserves_merge = ending.status == :exited(0)
     and ending.complete
-    and is_sound(output, candidate_count, survey.groups())
+    and is_sound(output, candidate_count, survey.questions())
   match verdict {
     :excluded(_) => not deserves_merge
     :merged(exposure, kept) => deserves_merge
       and exposure.rows.size == candidate_count
-      and is_merge_of(exposure.rows, squares_in(output, candidate_count), survey.groups())
+      and is_merge_of(exposure.rows, squares_in(output, candidate_count), survey.questions())
       and adds_up(exposure.rows, survey.election.expected_ballots)
       and exposure.total == survey.election.expected_ballots
       and (kept is not none) == survey.keeps_detail
@@ -111,7 +111,7 @@ fn Trial.receive_byte(edit self, byte: u8) {
   if @fault is none {
     @fault = merge_byte(edit @reader, edit @tally, byte)
   } else {
-    proof soundness.fault_is_final(@printed, [byte], @reader.width, @tally.survey.groups())
+    proof soundness.fault_is_final(@printed, [byte], @reader.width, @tally.survey.questions())
   }
 
   @printed = proof_only(@printed + [byte])
@@ -119,12 +119,12 @@ fn Trial.receive_byte(edit self, byte: u8) {
 
 fn merge_byte(edit reader: CountReader, edit tally: Tally, byte: u8) -> Exclusion? {
   proved require are_in_step(reader, tally) and reader.width == tally.candidate_count()
-  proved require is_sound_so_far(reader.text, reader.width, tally.survey.groups())
+  proved require is_sound_so_far(reader.text, reader.width, tally.survey.questions())
   claim never panics except [count_reader.too_many_lines]
   claim tally.survey == old tally.survey
   claim reader.width == old reader.width == tally.candidate_count()
   claim (result is none)
-    == is_sound_so_far(old reader.text + [byte], reader.width, tally.survey.groups())
+    == is_sound_so_far(old reader.text + [byte], reader.width, tally.survey.questions())
   claim if result is none {
     reader.text == old reader.text + [byte] and are_in_step(reader, tally)
   }
@@ -152,12 +152,12 @@ pub fn Trial.finish(self, ending: RunResult) -> Outcome {
   claim is_right_verdict(result, @printed, ending, @survey(), @candidate_count())
   claim if @fault is some(fault) { result == :excluded(fault) }
 
-  proof soundness.end_settles_it(@printed, @reader.width, @tally.survey.groups())
+  proof soundness.end_settles_it(@printed, @reader.width, @tally.survey.questions())
 
   // A fault in the output comes first, since the scheme is stopped for it, and how it then ends is
   // a matter of timing.
   if @fault is some(fault) {
-    proof soundness.fault_is_final(@printed, "\n", @reader.width, @tally.survey.groups())
+    proof soundness.fault_is_final(@printed, "\n", @reader.width, @tally.survey.questions())
     return :excluded(fault)
   }
 

@@ -4,7 +4,7 @@ part proofs/weighting
 
 import exec { RunResult }
 import ./detail { Detail }
-import ./election { Election, SizeGroup, grouping_keeps_sums, has_size }
+import ./election { Election, WeightedSize, grouping_keeps_sums, has_size }
 import ./exposure { Exposure }
 import ./soundness { squares_in }
 import ./survey { Survey }
@@ -28,7 +28,7 @@ pub proof fn detail_adds_up(
   } by {
     if detail.exposures() returns rows {
       squares = squares_in(output, width)
-      has_every_square(output, width, survey.groups())
+      has_every_square(output, width, survey.questions())
       column = rows.map(row => row.get(candidate) else 0)
       precincts = survey.election.precincts
       prove every at, amount in column {
@@ -82,7 +82,7 @@ pub proof fn same_either_way(
       ordinary_exposure.rows[candidate][position] == precinct_exposure.rows[candidate][position]
     }
   } by {
-    has_every_square(ordinary_output, width, ordinary.groups())
+    has_every_square(ordinary_output, width, ordinary.questions())
     same_count(
       ordinary,
       squares_in(ordinary_output, width),

@@ -29,15 +29,15 @@ proof fn first_groups_keep_sums(election: Election, value: fn(Int) -> Int, count
   }
 }
 
-proof fn weight_is_alone(groups: [SizeGroup], at: Int) {
+proof fn weight_is_alone(groups: [WeightedSize], at: Int) {
   require sizes_rise(groups), 0 <= at < groups.size
   claim weight_at(groups, groups[at].size) == groups[at].weight
 }
 
 proof fn one_more_size(
   precincts: [Precinct],
-  before: [SizeGroup],
-  after: [SizeGroup],
+  before: [WeightedSize],
+  after: [WeightedSize],
   size: Int,
   value: fn(Int) -> Int,
 ) {

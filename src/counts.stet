@@ -8,7 +8,7 @@ pub type Counts { pub readonly size: Ballots, pub readonly rows: List<List<Ballo
 // The first total that isn't the precinct's size. Absurd counts may add up to more than an Int.
 pub type BrokenTotal = candidate(index: Size, total: i128) | position(index: Size, total: i128)
 
-pub spec fn is_square(rows: [List<Ballots>]) -> Bool {
+pub spec fn is_square(rows: [[Int]]) -> Bool {
   every row in rows { row.size == rows.size }
 }
 

@@ -2,9 +2,12 @@
 import ./counts { Counts, adds_up, column_sum, is_square }
 import ./election { Ballots }
 
+// An amount of ballots that are expected to be cast, in millionths of a ballot.
+pub type Millionths = Int where it >= 0
+
 // `rows[candidate][position]` is how many of the `total` ballots that are expected to be cast put
 // that candidate in that position. Both are in millionths.
-pub type Exposure { pub readonly rows: List<List<Ballots>>, pub readonly total: Int }
+pub type Exposure { pub readonly rows: List<List<Millionths>>, pub readonly total: Int }
   claim is_square(@rows) and adds_up(@rows, @total)
 
 pub fn Exposure.new(candidate_count: Size) -> Exposure {
@@ -23,7 +26,7 @@ pub fn Exposure.add(edit self, counts: Counts, weight: Int) {
   size = @rows.size
   rows = List.filled_by(size, candidate => {
     List.filled_by(size, position => {
-      Ballots(@rows[candidate][position] + counts.rows[candidate][position] * weight)
+      Millionths(@rows[candidate][position] + counts.rows[candidate][position] * weight)
     })
   })
 
@@ -34,8 +37,8 @@ pub fn Exposure.add(edit self, counts: Counts, weight: Int) {
 
 // Each number in `after` is the one in `before`, plus `weight` times the one in `added`.
 pub spec fn is_weighted_sum(
-  after: [List<Ballots>],
-  before: [List<Ballots>],
+  after: [List<Millionths>],
+  before: [List<Millionths>],
   added: [List<Ballots>],
   weight: Int,
 ) -> Bool {
@@ -50,8 +53,8 @@ pub spec fn is_weighted_sum(
 }
 
 proof fn totals_are_kept(
-  after: [List<Ballots>],
-  before: [List<Ballots>],
+  after: [List<Millionths>],
+  before: [List<Millionths>],
   total: Int,
   added: [List<Ballots>],
   size: Int,
@@ -70,7 +73,7 @@ proof fn totals_are_kept(
   }
 }
 
-proof fn row_is_linear(after: [Ballots], before: [Ballots], added: [Ballots], weight: Int) {
+proof fn row_is_linear(after: [Millionths], before: [Millionths], added: [Ballots], weight: Int) {
   require after.size == before.size, added.size == before.size
   require every j in 0..after.size { after[j] == before[j] + added[j] * weight }
   claim after.sum() == before.sum() + added.sum() * weight
@@ -82,8 +85,8 @@ proof fn row_is_linear(after: [Ballots], before: [Ballots], added: [Ballots], we
 }
 
 proof fn column_is_linear(
-  after: [List<Ballots>],
-  before: [List<Ballots>],
+  after: [List<Millionths>],
+  before: [List<Millionths>],
   added: [List<Ballots>],
   weight: Int,
   j: Size,

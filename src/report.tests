@@ -71,7 +71,7 @@ test "amounts keep their decimals even when the total is whole" {
   expect report.contains("\nX         0.000001  0.999999  1.000000\n")
 }
 
-type Millionths = Decimal(6)
+type PrintedAmount = Decimal(6)
 
 test "every amount is printed exactly, with no more decimals than are needed" (
   first: u32,
@@ -84,7 +84,7 @@ test "every amount is printed exactly, with no more decimals than are needed" (
   report = render(election, ["X", "Y"], [merged("a", election, rows)])
   line = report.lines().first_where(each => each.starts_with("X ")) else panic("X has a line")
   cells = line.words().list()[1..].map(cell => cell.replace(",", ""))
-  expect cells.map(cell => Millionths.read(cell)?.units else -1)
+  expect cells.map(cell => PrintedAmount.read(cell)?.units else -1)
     == [Int(first) * turnout, Int(second) * turnout, size * turnout]
   expect cells.any(cell => not (cell.contains(".") and cell.ends_with("0")))
 }

@@ -2,7 +2,7 @@
 import ./counts { Counts, adds_up }
 import ./detail { Detail }
 import ./election { Ballots, WeightedSize }
-import ./exposure { Exposure, is_weighted_sum }
+import ./exposure { Exposure, Millionths, is_weighted_sum }
 import ./survey { Subject, Survey }
 
 // `exposure` has the first `merged` of the survey's questions, whose answers were `squares`.
@@ -35,7 +35,7 @@ pub spec fn totals_hold(squares: [[[Int]]], questions: [WeightedSize]) -> Bool {
 // Each amount is made of the counts for that very candidate and position, each with the
 // weight of its question.
 pub spec fn is_merge_of(
-  amounts: [List<Ballots>],
+  amounts: [List<Millionths>],
   squares: [[[Int]]],
   questions: [WeightedSize],
 ) -> Bool {

@@ -1,15 +1,37 @@
 # Rotation Fairness Simulator
 
-Compares ways of rotating candidates' names across ballots. It runs each scheme in a process of its
-own, weights the scheme's counts by each precinct's expected turnout, and reports every candidate's
-exposure at every position, with the spread between the best-placed and the worst-placed.
+Appearing first on a ballot wins votes, so election officials rotate the candidates' names from one
+ballot or precinct to another. This program compares ways of doing that, and shows which one shares
+the positions most evenly among the candidates.
 
-## Running it
+- A **scheme** is a way of rotating the names, written as a small program. Given a precinct's size,
+  it prints how many of that precinct's ballots put each candidate in each position.
+- A candidate's **exposure** at a position is the number of voters who are expected to see them
+  there. It's the scheme's count times the precinct's turnout, added up over all the precincts.
+- The **spread** at a position is the gap between the candidates with the most and the least
+  exposure. The smaller it is, the fairer the scheme.
+
+## Comparing schemes
+
+You need a CSV table of precincts, with the columns `size` and `turnout`. The size is the number of
+ballots that are printed. The turnout is the part of them that you expect to be cast, either as a
+share, such as `0.625`, or as a percentage, such as `62.5%`. This is examples/precincts.csv:
+
+    precinct,district,size,turnout
+    Mill Road,North,1250,62%
+    Dockside,North,430,48%
+    Old Town,South,875,71%
+    Hillcrest,East,1250,55%
+    Farm Lane,South,97,80%
+
+There are three schemes in examples/. by-ballot.sh rotates the names on every ballot, by-pad.sh
+rotates them on every pad of 100, and fixed.sh never does. To compare them for three candidates, and
+give each scheme ten seconds to answer, run this from the project's folder:
 
     stet build
     tmp/main --precincts examples/precincts.csv --candidates Ann,Bo,Cy --time-limit 10s examples/*.sh
 
-The report begins like this, and goes on to a table of exposures for each scheme:
+It logs a line as each scheme ends, and then prints a report that begins like this:
 
     3 candidates, 5 precincts, 2,367.75 ballots expected
 
@@ -19,40 +41,40 @@ The report begins like this, and goes on to a table of exposures for each scheme
     examples/by-pad.sh     Ann          Cy              201.85       8.53%                  201.85
     examples/fixed.sh      Ann          Bo, Cy        2,367.75     100.00%                2,367.75
 
-- **The precincts** are a CSV table with the columns `size` and `turnout`. A turnout is a share, as
-  in `0.625`, or a percentage, as in `62.5%`.
-- **A row of totals is refused,** wherever it stands. That's one whose first cell, trimmed, ends in
-  `total` or `totals` in any case, as `Grand Total` and `Subtotal` do.
-- **A second row of headings is refused,** even if `--only` would leave it out. That's any later row
-  with both a `size` cell and a `turnout` cell, as when two tables have been joined.
-- **An exposure** is in ballots: the sum, over the precincts, of the scheme's count times the turnout.
-- **The time limit** is elapsed time, for each scheme from its own start. One scheme runs for each
-  core, unless you set `--jobs`. Schemes that run at once share the processors, and the one thread
-  that checks their output, so if a scheme is near its limit, use `--jobs 1`. Time that the
-  simulator spends suspended, as by Ctrl-Z, counts too. A scheme that hasn't been seen to end within
-  its limit has timed out.
-- **Excluded schemes** are named in the report, with the reason. Each scheme's exit, the end of its
-  standard error and any total that failed are logged to standard error.
-- **The exit code** is 0 if every scheme was compared, 1 if any was excluded, 2 if the options or
-  the table can't be used, and 3 if the report couldn't be written.
+### Reading the report
+
+Each line is a scheme, and the fairest is at the top. Under by-pad.sh, Ann is first on the most
+ballots and Cy on the fewest. Ann is first for 201.85 more voters than Cy is, and that spread is
+8.53% of the ballots that are expected. The last column is the largest spread at any position, which
+breaks a tie between schemes. If that's tied too, they're listed by name.
+
+The report goes on to a table of exposures for each scheme, such as this one:
+
+    Exposure under examples/by-pad.sh
+    Position         1         2         3     Total
+    Ann         913.10    711.25    743.40  2,367.75
+    Bo          743.40    913.10    711.25  2,367.75
+    Cy          711.25    743.40    913.10  2,367.75
+    Total     2,367.75  2,367.75  2,367.75
+    Spread      201.85    201.85    201.85
+
+Here 913.10 voters are expected to see Ann first, and 711.25 to see Cy first. Every candidate's row
+and every position's column adds up to the expected ballots.
 
 ## Rotating from one precinct to the next
 
-An ordinary scheme is asked about each size once. One that's named by `--by-precinct` is asked about
-every precinct, and is called `PATH (by precinct)`. Only that option may be repeated. Both kinds
-share the jobs, the time limit and the ranking, and one file may be run both ways.
+The schemes above are **ordinary** ones, which are asked about each size once. A scheme that you name
+with `--by-precinct` is asked about every precinct instead, so it can treat two of the same size
+differently. The report calls it `PATH (by precinct)`. Both kinds run together, under the same time
+limit, and are ranked together. One file may be run both ways.
 
-The option takes one file. A scheme that comes straight after that file, as with a `*`, is refused,
-so repeat the option, or put the ordinary schemes first. One that follows another option or `--` is
-an ordinary scheme.
+Each of these examples gives a whole precinct one order, and they differ in which name leads it:
+- next-precinct.sh moves on to the next name for each precinct.
+- next-district.sh moves on for each new district, which it takes from the first column in `--send`.
+- fewest-voters.sh takes the largest precincts first, and picks the name that leads for the fewest
+  voters so far. Ties go to the earlier name and row.
 
-Each of these examples gives a precinct one order, which is the list of candidates turned to begin at:
-- **next-precinct.sh:** the next name for each precinct.
-- **next-district.sh:** the next name for each new district, which is the first column in `--send`.
-- **fewest-voters.sh:** the name that leads for the fewest voters so far, taking the largest
-  precincts first. Ties go to the earlier name and row.
-
-To compare them:
+This command compares them, using the short forms of the options above:
 
     tmp/main -p examples/precincts.csv -c Ann,Bo,Cy -t 10s --send district --detail \
       --by-precinct examples/by-precinct/next-precinct.sh \
@@ -64,8 +86,8 @@ To compare them:
     examples/by-precinct/next-district.sh (by precinct)  Ann          Cy              293.90      12.42%                  293.90
     examples/by-precinct/next-precinct.sh (by precinct)  Ann          Bo            1,178.50      49.78%                1,178.50
 
-`--send district,precinct` gives those columns of the table to the by-precinct schemes. It refuses
-`turnout`, since a scheme that's fitted to the forecast would look fairer than it is.
+`--send` gives columns of the table to the by-precinct schemes. To send several, put commas between
+them, as in `--send district,precinct`.
 
 `--detail` shows where a spread comes from. After the exposures of each compared scheme, of either
 kind, it adds a table like this. `Line` is the table's line on which the precinct's row begins.
@@ -95,15 +117,62 @@ and the report's second line says what was kept:
     Scheme                                               Best-placed  Worst-placed  Spread  Of ballots  Widest at any position
     examples/by-precinct/next-precinct.sh (by precinct)  Ann          Bo            646.20      38.46%                  646.20
 
-- **The column's name** comes before the first `=`, and may be in any case. It needn't be in `--send`.
-  It can't be `turnout`, since the forecast would then decide what the schemes are sent.
-- **Values and cells** are trimmed and then compared exactly, so `north` isn't `North`, and `01`
-  isn't `1`.
-- **A row that's left out** still has to be well-formed, with the right number of cells, but its
-  size, turnout and sent cells aren't checked, and it may be a row of totals. Line numbers are
-  always the file's own.
-- **It exits with 2,** before any scheme starts, if there's no `=`, if the name or a value is blank,
-  if the table has no such column or two, or if a value matches no precinct. That value is named.
+The column's name comes before the first `=`, may be in any case, and needn't be in `--send`. Values
+and cells are trimmed and then compared exactly, so `north` isn't `North`, and `01` isn't `1`.
+
+A row that's left out still has to be well-formed, with the right number of cells. But its size,
+turnout and sent cells aren't checked, and it may be a row of totals. Line numbers are always the
+file's own.
+
+## Writing a scheme
+
+A scheme is an executable file, and runs with your rights. Its one argument is the number of
+candidates, and its standard input has each precinct size on a line, once, from the smallest up.
+A by-precinct scheme gets a line for each precinct instead, in the table's order. That line has the
+size, and then each cell that `--send` names, trimmed and after a tab, even if it's empty.
+
+For each line of its input in turn, the scheme prints a line for each candidate, in the order of
+`--candidates`. That says how many of the precinct's ballots put the candidate first, second and so
+on. Each line and each column has to add up to the size. Then the scheme exits with 0. It may answer
+as it reads, or read everything first.
+
+    $ echo 10 | examples/by-ballot.sh 3
+    4 3 3
+    3 4 3
+    3 3 4
+
+## When something goes wrong
+
+The program exits with 0 if every scheme was compared, 1 if any was excluded, 2 if the options or the
+table can't be used, and 3 if the report couldn't be written.
+
+### Excluded schemes
+
+A scheme that fails, times out or prints counts that don't add up is excluded. The report names it
+with the reason, and uses none of its numbers. The log, on standard error, has each scheme's exit,
+the end of its own error messages and any total that failed.
+
+The time limit is elapsed time, for each scheme from its own start, and a scheme has timed out unless
+it's seen to end within that. Time that the simulator spends suspended, as by Ctrl-Z, counts too.
+
+One scheme runs for each core, unless you set `--jobs`. Schemes that run at once share the
+processors, and the one thread that checks their output. So if one is near its limit, use `--jobs 1`.
+
+### Refusals
+
+A mistake in the options or the table is refused before any scheme starts. These may surprise you:
+- **A row of totals** is refused wherever it stands, unless `--only` leaves it out. That's a row whose
+  first cell, trimmed, ends in `total` or `totals` in any case, as `Grand Total` and `Subtotal` do.
+- **A second row of headings** is refused, even if `--only` would leave it out. That's any later row
+  with both a `size` cell and a `turnout` cell, as when two tables have been joined.
+- **A repeated option** is refused, unless it's `--by-precinct`.
+- **A scheme straight after the file of `--by-precinct`** is refused, since that option takes only one
+  and a `*` may give it several. Repeat the option, or put the ordinary schemes first. A scheme that
+  follows another option or `--` is an ordinary one.
+- **The turnout** can't be named in `--send` or `--only`. A scheme that was fitted to the forecast
+  would look fairer than it is, so the forecast has no say in what a scheme is sent.
+- **`--only`** is refused if it has no `=`, if its name or a value is blank, or if the table has no
+  such column or two. It's also refused if a value matches no precinct, and that value is named.
 
 ## Limits
 
@@ -114,118 +183,51 @@ and the report's second line says what was kept:
 - A comma always separates candidates' names, and values in `--only`.
 - Schemes share the current folder, so those that use the same scratch file need `--jobs 1`.
 
-## Writing a scheme
+## What's proved, and what's only tested
 
-A scheme is an executable file, and runs with your rights. Its one argument is the number of
-candidates, and its standard input has each precinct size on a line, once, from the smallest up.
-A by-precinct scheme gets a line for each precinct instead, in the table's order. It has the size,
-and then each cell that `--send` names, trimmed and after a tab, even if it's empty.
+Stet proves the rules below for every input, and for both kinds of scheme. The proofs begin once the
+options and the table's rows have been read, and end before the report is laid out. They trust what
+the simulator is told about each scheme's output and exit.
 
-For each line of its input in turn, it prints a line for each candidate, in the order of
-`--candidates`. That says how many of the precinct's ballots put the candidate first, second and so
-on. Each line and each column has to add up to the size. Then it exits with 0. It may answer as it
-reads, or read everything first.
+**The amounts are right.**
+- Each exposure is the scheme's own counts times the turnouts, with every precinct counted once. Each
+  candidate's exposures add up to the expected ballots, and so do each position's.
+- A scheme that gives each precinct the counts that it gives that size has the same exposures
+  whichever way it's run.
+- Each amount in the detail is the precinct's count for first position times its turnout, and a
+  candidate's amounts add up exactly to their exposure there.
+- A spread is the real gap between the best-placed and worst-placed candidates, with all ties found.
 
-    $ echo 10 | examples/by-ballot.sh 3
-    4 3 3
-    3 4 3
-    3 3 4
-
-## What's proved
-
-These hold for both kinds of scheme. The proofs begin once the options and the table's rows have been
-read. Of the printed report, they cover only the `Only where` line.
-
-**The options and the table:**
-- The code that watches the schemes gets their paths and kinds, the candidates, the time limit,
-  `--jobs` if it's given, `--detail` and the table with its sent columns, all unchanged. Nothing else
-  starts a program.
-
-**`--only`:**
-- Every precinct in the run comes from a row whose trimmed cell in that column is one of the values.
-  A row that's found to match is never dropped. That it's kept just once is only tested.
-- That column is never the turnout's.
-- A row gives the same size, turnout and sent cells on whatever line it stands.
-- If the option is given, the report says `Only where` straight after its summary.
-
-**The precincts in the run:**
-- None comes from a row that's recognized as totals or headings, and `--only` is never asked about a
-  row that's recognized as headings. Recognizing those rows is only tested.
-- Every precinct's turnout is counted once, under its own size.
-- An ordinary scheme's input has each of their sizes once, from the smallest up, and no others. A
-  by-precinct scheme's has just a line for each precinct, in order, with its size and its sent cells.
-- The turnout's column is never among the sent ones, and a row's turnout has no say in its size or
-  its sent cells. Precincts that differ only in their turnouts give a scheme the same input.
-- No sent cell holds a tab, CR or newline.
-
-**A scheme's verdict,** from the bytes that it was seen to print by its deadline, and the way that its
-process ended:
-- It's accepted exactly when it was seen to exit with 0 by its deadline, left nothing running, and
-  printed sound output. That means just what "Writing a scheme" asks for, with every line and column
-  adding up, as defined in src/soundness.stet and src/output_format.stet. Otherwise it's excluded,
-  with no numbers to report.
-- If its exit is seen after its deadline, the reason is that it timed out, unless a fault in its
-  output was seen in time.
-- Each exposure is the sum, over the precincts, of the scheme's count for that candidate and position
-  times the precinct's turnout. An ordinary scheme's count is the one for the precinct's size.
-- So a scheme that gives each precinct the counts that it gives that size has the same exposures
-  either way.
-- Each amount in the detail is the scheme's first-position count for that precinct, times its
-  turnout. A candidate's amounts add up exactly to their exposure in first position.
-- Each candidate's exposures add up to the expected ballots, and so do each position's.
-- A scheme is only stopped before its time limit if nothing that it might still print could make it
-  sound. The fault that stopped it is then the reason, however it ends.
+**Just the sound schemes are compared.**
+- A scheme is compared if, and only if, it was seen in time to print what "Writing a scheme" asks for
+  and to exit with 0, leaving nothing running. Otherwise it has no numbers to report.
+- A scheme that ran past its time limit is never compared, even if the simulator was paused. The
+  simulator only stops one sooner if nothing that it might still print could make it sound.
+- One scheme's output and exit change nothing for another, and the order in which they arrive makes
+  no difference, so long as they're in time.
+- The ranking has each result that it's given once, in the order that's described above. Schemes with
+  different names get the same ranking in whatever order their results are given.
 - Checking a scheme's output can't crash the simulator, whatever it prints, short of 2^63 lines.
-  That logging and reporting the verdict don't crash it is only tested.
 
-**Order and timing.** Stet's process library feeds the schemes, reads them and stops them at the time
-limit. What's proved is how the simulator uses it:
-- A scheme's deadline is the time limit after a reading of the clock from before it was started, and
-  is never moved once it runs. Its output and its exit are timed by a reading from after they arrived.
-  So a scheme that ran past its limit is never compared, wherever the simulator was paused.
-- Recording one scheme's output or exit changes nothing for another, and recording two schemes' in
-  either order gives the same results.
-- Output that's seen in time may arrive in pieces of any size, and the verdict and reason are the
-  same.
-- Each piece of output and each exit that the library reports in time is recorded for that scheme,
-  and nothing else is. That it's recorded just once is only tested.
-- The library is given the whole time limit for each scheme, and is only told to stop one sooner for
-  a fault in its output.
-- The code that watches the schemes never prints, writes to the log or reads a file. Between starting
-  one scheme and the next, it asks the library to attend to those that are running.
+**The schemes are asked about the right precincts.**
+- The run uses the options and the table as they were read, and starts no program but the schemes.
+- A scheme's input is just what "Writing a scheme" describes, and changing only turnouts never
+  changes it.
+- No row that's recognized as totals or headings becomes a precinct.
+- With `--only`, every precinct comes from a row that matches, no row that's found to match is
+  dropped, and the report has its `Only where` line.
 
-**The ranking,** of the verdicts that it's given:
-- A spread is the real gap between the candidates with the most and the least exposure, and those
-  candidates are found with all their ties, each once.
-- Each scheme is listed once, with its own verdict and spreads. That every scheme's verdict reaches
-  the ranking, unchanged and under the right name, is only tested.
-- Compared schemes are in order of their spread in first position, then their widest spread, then
-  their name. Excluded ones are by name.
-- Schemes with different names get the same ranking in whatever order their verdicts are given.
+**These are only tested:**
+- Tests cover reading the options and the table, with their refusals. That includes recognizing rows
+  of totals and headings, and that `--only` looks at every row and keeps a matching one just once.
+- Tests cover starting the schemes, sending their input, taking turns, taking each piece of output
+  just once, noticing an exit in time, stopping a scheme at its limit and leaving nothing running.
+  They use real processes too, with tables of up to a million precincts.
+- Tests cover the printed report and the exit code: that each result appears under the right name,
+  with the right amounts and percentages, or with a reason that describes what went wrong. Whole
+  reports are compared with a model that lays out every ballot.
+- Tests cover the log, that logging and reporting don't crash, and the example schemes.
 
-## What's only tested
-
-- Reading the command line and the table: finding the columns by name, and that each row that's kept
-  becomes one precinct, in order, with the right size, turnout and line. Also the refusal of a scheme
-  that comes straight after a value of `--by-precinct`, and of a row of totals or headings.
-- That `--only` looks at every row, doesn't check the size, turnout or sent cells of one that's left
-  out, refuses a value that matches none, and has the right name and values in its `Only where` line.
-  Whole reports are compared with those for tables that are cut down by hand, one of them from a
-  million rows.
-- Running the processes: that each scheme's program is started and sent its input, waiting for a
-  turn, using all the jobs again after a busy file, stopping a scheme at its limit, that one that ends
-  in time is seen to, the log, and leaving nothing running. The scripts in test/ try real processes, a
-  suspended simulator, a log that isn't being read, a million precincts, and 180,000 with by-precinct
-  schemes and `--detail`.
-- The example schemes.
-- That an excluded scheme's reason describes what went wrong, and its wording. Only the check that
-  finds a broken total is proved to name a line or column that's wrong, with its real sum.
-- Printing the report, including its amounts, its percentages and the detail's rows, and the exit
-  code. Whole reports are compared with a model that lays out every ballot, and with each other in
-  different finishing orders and with the output split in different places.
-
-## What's checked as it runs
-
-- A scheme has ended before its outcome is read, the log's queue has room for its exit, and an
-  amount is never rounded as it's printed. If any of these were false, the simulator would panic and
-  print no report.
+Three things are checked on every run instead: that a scheme has ended before its result is used,
+that its exit can be queued for the log, and that no amount is rounded as it's printed. If one were
+false, the simulator would stop with an error and print no report.

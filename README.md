@@ -186,8 +186,8 @@ A mistake in the options or the table is refused before any scheme starts. These
 ## What's proved, and what's only tested
 
 Stet proves the rules below for every input, and for both kinds of scheme. The proofs begin once the
-options and the table's rows have been read, and end before the report is laid out. They trust what
-the simulator is told about each scheme's output and exit.
+options and the table's rows have been read, and of the printed report they cover only the
+`Only where` line. They trust what the simulator is told about each scheme's output and exit.
 
 **The amounts are right.**
 - Each exposure is the scheme's own counts times the turnouts, with every precinct counted once. Each
@@ -203,16 +203,16 @@ the simulator is told about each scheme's output and exit.
   and to exit with 0, leaving nothing running. Otherwise it has no numbers to report.
 - A scheme that ran past its time limit is never compared, even if the simulator was paused. The
   simulator only stops one sooner if nothing that it might still print could make it sound.
-- One scheme's output and exit change nothing for another, and the order in which they arrive makes
-  no difference, so long as they're in time.
+- One scheme's output and exit change nothing for another, and so long as they're seen in time, it
+  makes no difference which scheme's come first, or in what pieces the output arrives.
 - The ranking has each result that it's given once, in the order that's described above. Schemes with
   different names get the same ranking in whatever order their results are given.
 - Checking a scheme's output can't crash the simulator, whatever it prints, short of 2^63 lines.
 
 **The schemes are asked about the right precincts.**
-- The run uses the options and the table as they were read, and starts no program but the schemes.
-- A scheme's input is just what "Writing a scheme" describes, and changing only turnouts never
-  changes it.
+- The run uses the options and the table as they were read.
+- The input that's made for a scheme is just what "Writing a scheme" describes, and changing only
+  turnouts never changes it.
 - No row that's recognized as totals or headings becomes a precinct.
 - With `--only`, every precinct comes from a row that matches, no row that's found to match is
   dropped, and the report has its `Only where` line.
